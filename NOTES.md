@@ -1,0 +1,15 @@
+# Notes
+
+## Open questions about the spec
+- **How should 470 kΩ be written when only two of its digits are known?** "470 kΩ" would read back as three digits, which breaks "the same digits" and "at most n significant digits". So it's written with the next prefix up, as "0.47 MΩ", although the number is then below 1.
+- **Should asking for more digits than a reading has add zeros?** The spec says "at most n", and zeros would claim a precision that nobody measured. So none are added.
+- **Which units are known?** The spec names only Ω, A, V and F. README.md lists the ones chosen, which all take SI prefixes. °C, % and dB don't suit prefixes, and are refused.
+- **How large may a reading be?** The spec gives no limits. A 128-bit mantissa holds any 38 digits, and the range of 1E-32000 to 1E32000 is borrowed from the exponent limit in IEEE 488.2, the standard for talking to instruments. Anything beyond those is refused, and never rounded to fit.
+
+## Rules that must always hold
+1. A reading that I write at its own precision has the digits that I read, under a normalized prefix, and reads back the same.
+2. Rescaling to another prefix never changes my value.
+3. Rounding to n digits gives me at most n, is off by at most half a unit in the last place, and sends a tie to the even digit.
+4. A unit or a prefix that isn't known is refused, and never guessed.
+5. Readings compare by their exact values, however they're written, and volts never compare with amperes.
+6. My value never becomes a binary float unless I call the one marked function, and I can ban that.
