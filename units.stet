@@ -1,0 +1,89 @@
+// The units and the SI prefixes, and how they're spelled. Case matters, since mW isn't MW.
+
+pub table Unit | symbol: Str {
+  volt         | "V"
+  ampere       | "A"
+  ohm          | "Ω"
+  farad        | "F"
+  henry        | "H"
+  siemens      | "S"
+  coulomb      | "C"
+  watt         | "W"
+  volt_ampere  | "VA"
+  watt_hour    | "Wh"
+  ampere_hour  | "Ah"
+  joule        | "J"
+  electronvolt | "eV"
+  tesla        | "T"
+  weber        | "Wb"
+  hertz        | "Hz"
+  second       | "s"
+  meter        | "m"
+  gram         | "g"
+  newton       | "N"
+  pascal       | "Pa"
+  kelvin       | "K"
+}
+
+// A prefix multiplies its unit by 10^power. `base` is the unit with no prefix.
+pub table Prefix | symbol: Str | power: Int {
+  quecto         | "q"         | -30
+  ronto          | "r"         | -27
+  yocto          | "y"         | -24
+  zepto          | "z"         | -21
+  atto           | "a"         | -18
+  femto          | "f"         | -15
+  pico           | "p"         | -12
+  nano           | "n"         | -9
+  micro          | "µ"         | -6
+  milli          | "m"         | -3
+  centi          | "c"         | -2
+  deci           | "d"         | -1
+  base           | ""          | 0
+  deca           | "da"        | 1
+  hecto          | "h"         | 2
+  kilo           | "k"         | 3
+  mega           | "M"         | 6
+  giga           | "G"         | 9
+  tera           | "T"         | 12
+  peta           | "P"         | 15
+  exa            | "E"         | 18
+  zetta          | "Z"         | 21
+  yotta          | "Y"         | 24
+  ronna          | "R"         | 27
+  quetta         | "Q"         | 30
+}
+
+// Unicode has two characters that look like Ω and two like µ, and many instruments have neither.
+pub fn Unit.is_spelled(self, text: Str) -> Bool {
+  text == @symbol or (self == :ohm and (text == "\u{2126}" or text == "ohm" or text == "Ohm"))
+}
+
+pub fn Prefix.is_spelled(self, text: Str) -> Bool {
+  text == @symbol or (self == :micro and (text == "\u{3bc}" or text == "u"))
+}
+
+// Whether the whole of `symbol` is this prefix followed by this unit.
+pub spec fn spells(symbol: Str, prefix: Prefix, unit: Unit) -> Bool {
+  any at in 0..=symbol.size {
+    symbol.is_boundary(at) and prefix.is_spelled(symbol[..at]) and unit.is_spelled(symbol[at..])
+  }
+}
+
+// Reads a symbol such as "kΩ". No symbol can be split in two ways, which a test checks, so the
+// first match is the only one.
+pub fn read_symbol(symbol: Str) -> (Prefix, Unit)? {
+  claim if result is some((prefix, unit)) { spells(symbol, prefix, unit) }
+  claim every prefix: Prefix, unit: Unit {
+    if spells(symbol, prefix, unit) { result is not none }
+  }
+
+  for at in 0..=symbol.size {
+    if not symbol.is_boundary(at) { continue }
+    prefix = Prefix.all.first_where(prefix => prefix.is_spelled(symbol[..at])) else continue
+    unit = Unit.all.first_where(unit => unit.is_spelled(symbol[at..])) else continue
+    return (prefix, unit)
+  }
+
+  none
+}
