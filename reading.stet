@@ -2,7 +2,90 @@
 
 pub module
 
+must not panic
+
+import decimal
+import u128 { U128 }
+import unicode
+import ./mantissa { max_digits }
+import ./number { Number, max_power }
 import ./units
 
 pub type Unit = units.Unit
 pub type Prefix = units.Prefix
+
+// The number is always in the unit itself, and the prefix only says how to write it. The fields
+// are private so that callers can't use `==`, which would tell 4.70 kΩ from 4700 Ω.
+pub type Reading { number: Number, prefix: Prefix, unit: Unit }
+
+pub type ParseError =
+  | bad_number
+  | too_many_digits
+  | out_of_range
+  | missing_unit
+  | unknown_unit(Text)
+
+ParseError is Shown {
+  fn text(self) -> Text {
+    match self {
+      :bad_number => "a reading has to start with a number, such as 4.70 or -1.25E-3"
+      :too_many_digits => "a reading can have at most {max_digits} significant digits"
+      :out_of_range => "a reading has to be between 1E-{max_power} and 1E{max_power} in size"
+      :missing_unit => "a reading needs a unit after its number"
+      :unknown_unit(symbol) => "\"{symbol}\" isn't a known unit, with or without a prefix"
+    }
+  }
+}
+
+// Reads a number and a unit, which may have a prefix. Every digit from the first that isn't 0 is
+// significant, so "4700 Ω" has four and "0.0470 V" has three.
+pub fn parse(text: Str) -> Reading fails ParseError {
+  // All that follows the number spells the prefix and the unit, and a known symbol isn't refused.
+  spec after_number = split_off_symbol(text).1
+  claim if succeeds { units.spells(after_number, result.prefix, result.unit) }
+  claim if fails :unknown_unit(_) {
+    every prefix: Prefix, unit: Unit { not units.spells(after_number, prefix, unit) }
+  }
+
+  (numeral, symbol) = split_off_symbol(text)
+  written = decimal.split(numeral) else fail :bad_number
+  if symbol.is_empty() { fail :missing_unit }
+  (prefix, unit) = units.read_symbol(symbol) else fail :unknown_unit(symbol)
+
+  digits = written.digits()
+  significant = digits.trim_start_chars("0").bytes
+  if significant.size > max_digits { fail :too_many_digits }
+
+  exponent = written.scale() + prefix.power
+  number = Number.of(written.is_negative, significant, exponent) else fail :out_of_range
+  Reading { number, prefix, unit }
+}
+
+// The comma is here so that "1,5 V" is blamed on its number and not on its unit.
+const numeral_characters = ascii_set("0123456789+-.,eE")
+
+// Cuts "4.70 kΩ" into "4.70" and "kΩ".
+fn split_off_symbol(text: Str) -> (Str, Str) {
+  trimmed = unicode.trim(text)
+  run = trimmed[..trimmed.bytes.skip(0, numeral_characters)]
+
+  // An E with no digits after it isn't an exponent, but the start of a symbol such as eV or EHz.
+  numeral = run.trim_end_chars(ascii_set("eE"))
+  (numeral, unicode.trim(trimmed[numeral.size..]))
+}
+
+pub fn Reading.unit(self) -> Unit { @unit }
+
+// The prefix that the reading was written with.
+pub fn Reading.prefix(self) -> Prefix { @prefix }
+
+// How many significant digits the reading has. A zero has one.
+pub fn Reading.digits(self) -> Int { @number.digits }
+
+// The exact value is ±mantissa × 10^exponent of the unit, whatever the prefix. So 4.70 kΩ has the
+// mantissa 470 and the exponent 1.
+pub fn Reading.mantissa(self) -> U128 { @number.mantissa }
+pub fn Reading.exponent(self) -> Int { @number.exponent }
+
+// Whether the reading has a minus sign, as even "-0.00 V" does.
+pub fn Reading.is_negative(self) -> Bool { @number.is_negative }

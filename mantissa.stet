@@ -1,0 +1,67 @@
+// Decimal arithmetic on a U128, for the digits of a number without its point.
+
+import u128 { U128 }
+
+// A U128 holds every number of 38 digits, but only some of 39.
+pub const max_digits = 38
+
+pub type DigitCount = Int where 1 <= it <= max_digits
+
+// Whether `n` is written with just this many digits. Zero has one.
+pub spec fn has_digits(n: Int, count: Int) -> Bool {
+  n < pow10(count) and (count == 1 or n >= pow10(count - 1))
+}
+
+pub fn from_digits(digits: [u8]) -> U128 {
+  proved require digits.size <= max_digits, digits.all(digit => digit.is_digit())
+
+  claim result.value() == value_of_digits(digits, 10)
+  claim result.value() < pow10(digits.size)
+  claim if digits.size > 0 and digits[0] != '0' { result.value() >= pow10(digits.size - 1) }
+
+  var mantissa = u128.zero
+  for at, digit in digits {
+    invariant mantissa.value() == value_of_digits(digits[..at], 10)
+    invariant mantissa.value() < pow10(at)
+    invariant if at > 0 and digits[0] != '0' { mantissa.value() >= pow10(at - 1) }
+
+    proof fits(at + 1)
+    mantissa = append_digit(mantissa, digit - '0')
+  }
+
+  mantissa
+}
+
+pub fn power_of_ten(power: Int) -> U128 {
+  require 0 <= power <= max_digits
+
+  claim result.value() == pow10(power)
+
+  var product = U128 { low: 1 }
+  for done in 0..power {
+    invariant product.value() == pow10(done)
+
+    proof fits(done + 1)
+    product = append_digit(product, 0)
+  }
+
+  product
+}
+
+fn append_digit(mantissa: U128, digit: u8) -> U128 {
+  proved require mantissa.value() * 10 + digit < 1 << 128
+
+  claim result.value() == mantissa.value() * 10 + digit
+
+  shifted = mantissa.checked_mul(U128 { low: 10 }) else never
+  shifted.checked_add(U128 { low: digit }) else never
+}
+
+pub proof fn fits(count: Int) {
+  require count <= max_digits
+
+  claim pow10(count) < 1 << 127 by {
+    pow10_grows(count, max_digits)
+    unfold pow10(38) 39
+  }
+}

@@ -1,0 +1,48 @@
+// An exact decimal number that knows how many of its digits are significant.
+
+import u128 { U128 }
+import ./mantissa as mantissas { DigitCount, has_digits, max_digits }
+
+// The largest exponent that IEEE 488.2 lets an instrument send. Without some limit, a few bytes of
+// input could stand for a number that takes gigabytes to write out.
+pub const max_power = 32_000
+
+// The value is mantissa × 10^exponent, so 4.70 is 470 and -2. Trailing zeros stay in the mantissa,
+// since they're significant. A zero has one digit, and keeps its sign and its exponent.
+pub type Number {
+  pub readonly is_negative: Bool,
+  pub readonly mantissa: U128,
+  pub readonly digits: DigitCount,
+  pub readonly exponent: Int,
+}
+  claim has_digits(@mantissa.value(), @digits)
+  claim is_in_range(@mantissa.value(), @digits, @exponent)
+
+// The range takes in 10^max_power itself, so that rounding up never leaves it.
+spec fn is_in_range(mantissa: Int, digits: Int, exponent: Int) -> Bool {
+  leading = exponent + digits - 1
+  -max_power <= leading <= max_power and (leading < max_power or mantissa <= pow10(digits - 1))
+}
+
+// Makes a number from its significant digits, of which zero has none. Returns none if it's out of
+// range.
+pub fn Number.of(is_negative: Bool, significant: [u8], exponent: Int) -> Number? {
+  proved require significant.size <= max_digits, significant.all(digit => digit.is_digit())
+  proved require significant.is_empty() or significant[0] != '0'
+
+  spec value = value_of_digits(significant, 10)
+  claim (result is not none) == is_in_range(value, max(significant.size, 1), exponent)
+  claim if result is some(number) {
+    number.is_negative == is_negative
+      and number.mantissa.value() == value
+      and number.digits == max(significant.size, 1)
+      and number.exponent == exponent
+  }
+
+  mantissa = mantissas.from_digits(significant)
+  digits = max(significant.size, 1)
+  highest = max_power - (digits - 1)
+  if exponent < -max_power - (digits - 1) or exponent > highest { return none }
+  if exponent == highest and mantissas.power_of_ten(digits - 1).less(mantissa) { return none }
+  Number { is_negative, mantissa, digits, exponent }
+}

@@ -1,0 +1,68 @@
+// The exact value, the count of digits, the prefix and the unit that a text is read as.
+fn parts(text: Str) -> (Text, Int, Prefix, Unit) {
+  reading = parse(text)
+  sign = if reading.is_negative() { "-" } else { "" }
+  value = "{sign}{reading.mantissa()}E{reading.exponent()}"
+  (value, reading.digits(), reading.prefix(), reading.unit())
+}
+
+test parts {
+  "4.70kΩ"               => ("470E1", 3, :kilo, :ohm)
+  "-1.25E-3 A"           => ("-125E-5", 3, :base, :ampere)
+  "3.3 V"                => ("33E-1", 2, :base, :volt)
+  "12.0 mF"              => ("120E-4", 3, :milli, :farad)
+  "4700 ohm"             => ("4700E0", 4, :base, :ohm)
+  "000.0470 V"           => ("470E-4", 3, :base, :volt)
+  "+9.99876500E+00V\r\n" => ("999876500E-8", 9, :base, :volt)
+  " .5\u{a0}uA"          => ("5E-7", 1, :micro, :ampere)
+  "5. s"                 => ("5E0", 1, :base, :second)
+  "1e3kHz"               => ("1E6", 1, :kilo, :hertz)
+  "0 V"                  => ("0E0", 1, :base, :volt)
+  "-0.00 mV"             => ("-0E-5", 1, :milli, :volt)
+}
+
+test "an E is an exponent only if digits follow it" {
+  expect parts("2eV") == ("2E0", 1, :base, :electronvolt)
+  expect parts("2EV") == ("2E18", 1, :exa, :volt)
+  expect parts("2E3V") == ("2E3", 1, :base, :volt)
+  expect parts("2E3EeV") == ("2E21", 1, :exa, :electronvolt)
+}
+
+test "a malformed number is refused" {
+  text =
+    each("", " ", "V", ". V", "- 1 V", "--1 V", "1.2.3 V", "1,5 V", "1E+ V", "1E1.5 V", "NaN V")
+  expect parse(text) fails :bad_number
+}
+
+test "a unit is never guessed" {
+  expect parse(each("4.70", "4.70 ", "1E3")) fails :missing_unit
+
+  symbol = each("k", "KΩ", "v", "xV", "k Ω", "k7Ω", "000 V", "V DC", "E V", "°C")
+  expect parse("4 {symbol}") fails :unknown_unit(symbol)
+}
+
+test "38 digits are kept exactly, and more are refused" {
+  nines = "9".repeat(38)
+  expect parts("{nines} V") == ("{nines}E0", 38, :base, :volt)
+  expect parts("0.{"0".repeat(100)}{nines} V") == ("{nines}E-138", 38, :base, :volt)
+  expect parse("{nines}.0 V") fails :too_many_digits
+  expect parse("1{"0".repeat(38)} V") fails :too_many_digits
+}
+
+test "the range is 1E-32000 to 1E32000, with the prefix counted" {
+  expect parse(each("1E32000 V", "-1.000E31997 kV", "1E-32000 V", "1E32003 mV")) succeeds
+
+  text = each(
+    "1.001E32000 V",
+    "1E32000 daV",
+    "9.9E-32001 V",
+    "0E-32001 V",
+    "1E9223372036854775807 QV",
+    "1E-99999999999999999999999 qV",
+  )
+  expect parse(text) fails :out_of_range
+}
+
+test "a refusal names the symbol that wasn't known" {
+  expect "{ParseError.unknown_unit("KΩ")}" == "\"KΩ\" isn't a known unit, with or without a prefix"
+}
