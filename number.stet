@@ -46,3 +46,6 @@ pub fn Number.of(is_negative: Bool, significant: [u8], exponent: Int) -> Number?
   if exponent == highest and mantissas.power_of_ten(digits - 1).less(mantissa) { return none }
   Number { is_negative, mantissa, digits, exponent }
 }
+
+// The power of ten that the first digit stands for.
+pub fn Number.leading_power(self) -> Int { @exponent + @digits - 1 }

@@ -8,6 +8,7 @@ import decimal
 import u128 { U128 }
 import unicode
 import ./mantissa { max_digits }
+import ./notation
 import ./number { Number, max_power }
 import ./units
 
@@ -89,3 +90,23 @@ pub fn Reading.exponent(self) -> Int { @number.exponent }
 
 // Whether the reading has a minus sign, as even "-0.00 V" does.
 pub fn Reading.is_negative(self) -> Bool { @number.is_negative }
+
+// Returns the same value, with the same significant digits, under another prefix.
+pub fn Reading.rescale(self, prefix: Prefix) -> Reading {
+  claim result.number == @number and result.unit == @unit and result.prefix == prefix
+
+  Reading { ..self, prefix }
+}
+
+Reading is Shown {
+  // Writes the reading under its own prefix, in a form that `parse` reads back exactly. So 4.70 kΩ
+  // that's rescaled to ohms is "4.70E3 Ω", since "4700 Ω" would have a fourth significant digit.
+  fn text(self) -> Text {
+    "{notation.significant(@number, @prefix)} {@prefix.symbol}{@unit.symbol}"
+  }
+}
+
+// Writes just the number, under the reading's own prefix and never with an exponent, as for a
+// column that's headed with the unit. The value is exact, but may end in zeros that aren't
+// significant: 4.70 kΩ that's rescaled to ohms is "4700".
+pub fn Reading.plain_number(self) -> Text { notation.plain(@number, @prefix) }

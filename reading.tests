@@ -66,3 +66,26 @@ test "the range is 1E-32000 to 1E32000, with the prefix counted" {
 test "a refusal names the symbol that wasn't known" {
   expect "{ParseError.unknown_unit("KΩ")}" == "\"KΩ\" isn't a known unit, with or without a prefix"
 }
+
+fn rescaled(text: Str, prefix: Prefix) -> (Text, Text) {
+  reading = parse(text).rescale(prefix)
+  ("{reading}", reading.plain_number())
+}
+
+test rescaled {
+  "4.70kΩ", :kilo      => ("4.70 kΩ", "4.70")
+  "4.70kΩ", :mega      => ("0.00470 MΩ", "0.00470")
+  "4.70kΩ", :deca      => ("470 daΩ", "470")
+  "4.70kΩ", :base      => ("4.70E3 Ω", "4700")
+  "-1.25E-3 A", :micro => ("-1.25E3 µA", "-1250")
+  "5 kV", :base        => ("5E3 V", "5000")
+  "0.0 V", :milli      => ("0E2 mV", "0")
+  "-0.0 mV", :base     => ("-0.0000 V", "-0.0000")
+  "1 qg", :base        => ("0.{"0".repeat(29)}1 g", "0.{"0".repeat(29)}1")
+  "1 qg", :deca        => ("1E-31 dag", "0.{"0".repeat(30)}1")
+}
+
+test "the largest and the smallest readings can be written out in full" {
+  expect rescaled("1E32000 V", :quecto) == ("1E32030 qV", "1{"0".repeat(32_030)}")
+  expect rescaled("1E-32000 V", :quetta) == ("1E-32030 QV", "0.{"0".repeat(32_029)}1")
+}

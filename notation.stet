@@ -1,0 +1,33 @@
+// Writes a number as a multiple of a prefix, so that 4700 in kilo is "4.700".
+
+import u128
+import ./number { Number }
+import ./units { Prefix }
+
+// Writes just the significant digits. It uses an exponent if they stop short of the ones place, or
+// start further below it than any prefix reaches.
+pub fn significant(number: Number, prefix: Prefix) -> Text {
+  leading = number.leading_power() - prefix.power
+  if number.exponent <= prefix.power and leading >= Prefix.quecto.power {
+    return plain(number, prefix)
+  }
+
+  "{with_point(number, number.digits - 1)}E{leading}"
+}
+
+// Writes the number with no exponent, adding zeros to reach the ones place if need be.
+pub fn plain(number: Number, prefix: Prefix) -> Text {
+  exponent = number.exponent - prefix.power
+  if exponent <= 0 { return with_point(number, -exponent) }
+
+  whole = with_point(number, 0)
+  if number.mantissa == u128.zero { whole } else { whole + "0".repeat(exponent) }
+}
+
+// Writes the sign and the mantissa, with this many places after the point.
+fn with_point(number: Number, places: Size) -> Text {
+  sign = if number.is_negative { "-" } else { "" }
+  var digits = "{number.mantissa}".pad_start(places + 1, '0')
+  if places > 0 { digits.insert(digits.size - places, ".") }
+  "{sign}{digits}"
+}

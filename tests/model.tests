@@ -1,0 +1,83 @@
+// A slow, plain model of a reading, which keeps a list of digits and shares no arithmetic with the
+// package. The tests in this folder generate these, and see the package only as its users do.
+
+import ../reading { Prefix, Reading, Unit }
+
+// Rounding is hardest on ties and on runs of nines, so those digits are drawn more often.
+pub type Digit = zero | five | nine | other(Below10)
+pub type Below10 = Int where 0 <= it <= 9
+
+// Most exponents are near the prefixes, and a few are far beyond them.
+pub type Exponent = near(Near) | far(Far)
+pub type Near = Int where -70 <= it <= 40
+pub type Far = Int where -31_900 <= it <= 31_900
+
+pub data Sample {
+  is_negative: Bool,
+  drawn: List<Digit>,
+  scale: Exponent,
+  prefix: Prefix,
+  unit: Unit,
+} where drawn.size <= 38
+
+// The significant digits, of which zero has none.
+pub fn Sample.digits(self) -> List<Int> {
+  var digits = @drawn.map(digit => match digit {
+    :zero => 0
+    :five => 5
+    :nine => 9
+    :other(n) => Int(n)
+  })
+
+  while digits.first() == 0 { _ = digits.remove(0) }
+  digits
+}
+
+// The power of ten that the last digit stands for.
+pub fn Sample.exponent(self) -> Int {
+  match @scale {
+    :near(n) => n
+    :far(n) => n
+  }
+}
+
+pub fn Sample.sign(self) -> Str {
+  if @is_negative { "-" } else { "" }
+}
+
+pub fn Sample.parse(self) -> Reading {
+  exponent = @exponent() - @prefix.power
+  reading.parse("{@sign()}0{joined(@digits())}E{exponent}{@prefix.symbol}{@unit.symbol}")
+}
+
+pub fn joined(digits: [Int]) -> Text { digits.map(digit => "{digit}").join("") }
+
+// The significant digits that a person would see in a written reading.
+pub fn digits_shown(text: Str) -> Text {
+  numeral = text.cut(' ').0.cut('E').0
+  numeral.replace("-", "").replace(".", "").trim_start_chars("0")
+}
+
+// The value of a written number as its digits, with no zero at either end, and the power of ten
+// that the last of them stands for. Zero is ("", 0).
+pub fn value_shown(numeral: Str, power: Int) -> (Text, Int) {
+  (front, exponent_text) = numeral.cut('E')
+  (whole, fraction) = front.trim_prefix("-").cut('.')
+  exponent = (exponent_text else "0").to_int() else panic("a bad exponent in {numeral}")
+
+  all = "{whole}{fraction else ""}"
+  kept = all.trim_end_chars("0")
+  if kept.is_empty() { return ("", 0) }
+  (kept.trim_start_chars("0"), power + exponent + whole.size - kept.size)
+}
+
+// All that a caller can learn about a reading, apart from its prefix.
+pub fn contents(reading: Reading) -> (Bool, Text, Int, Int, Unit) {
+  (
+    reading.is_negative(),
+    "{reading.mantissa()}",
+    reading.exponent(),
+    reading.digits(),
+    reading.unit(),
+  )
+}

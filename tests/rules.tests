@@ -1,0 +1,27 @@
+// The rules in NOTES.md, tried on generated readings.
+
+import ../reading { Prefix }
+import ./model { Sample, contents, digits_shown, joined, value_shown }
+
+test "a reading holds just what was written" (sample: Sample) {
+  digits = if sample.digits().is_empty() { "0" } else { joined(sample.digits()) }
+  parsed = sample.parse()
+  expect contents(parsed)
+    == (sample.is_negative, digits, sample.exponent(), digits.size, sample.unit)
+  expect parsed.prefix() == sample.prefix
+}
+
+test "under every prefix, the text has the same digits and reads back the same" (sample: Sample) {
+  for prefix in Prefix.all {
+    text = sample.parse().rescale(prefix).text()
+    expect digits_shown(text) == joined(sample.digits())
+    expect contents(reading.parse(text)) == contents(sample.parse())
+    expect reading.parse(text).prefix() == prefix
+  }
+}
+
+test "under every prefix, the plain number has the same value" (sample: Sample, prefix: Prefix) {
+  plain = sample.parse().rescale(prefix).plain_number()
+  expect value_shown(plain, prefix.power) == value_shown(joined(sample.digits()), sample.exponent())
+  expect plain.starts_with("-") == sample.is_negative and not plain.contains("E")
+}
