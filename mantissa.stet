@@ -48,6 +48,23 @@ pub fn power_of_ten(power: Int) -> U128 {
   product
 }
 
+// Whether `rounded` is the multiple of `step` that's nearest to `exact`, or the even one of two.
+pub spec fn is_nearest_even(rounded: Int, exact: Int, step: Int) -> Bool {
+  twice_error = 2 * (rounded * step - exact)
+  -step <= twice_error <= step and (rounded % 2 == 0 or -step < twice_error < step)
+}
+
+// Drops the last `count` digits, rounding half to even.
+pub fn drop_digits(mantissa: U128, count: DigitCount) -> U128 {
+  claim is_nearest_even(result.value(), mantissa.value(), pow10(count))
+
+  step = power_of_ten(count)
+  (kept, below) = mantissa.divmod(step) else never
+  above = step.checked_sub(below) else never
+  rounds_up = above.less(below) or (above == below and kept.low % 2 == 1)
+  if rounds_up { kept.checked_add(U128 { low: 1 }) else never } else { kept }
+}
+
 fn append_digit(mantissa: U128, digit: u8) -> U128 {
   proved require mantissa.value() * 10 + digit < 1 << 128
 

@@ -49,3 +49,43 @@ pub fn Number.of(is_negative: Bool, significant: [u8], exponent: Int) -> Number?
 
 // The power of ten that the first digit stands for.
 pub fn Number.leading_power(self) -> Int { @exponent + @digits - 1 }
+
+// Rounds half to even. A number that has no more than `digits` digits is left as it is.
+pub fn Number.round(self, digits: Int) -> Number {
+  require digits >= 1
+
+  claim result.digits == min(@digits, digits) and result.is_negative == @is_negative
+  claim if digits >= @digits { result == self }
+  claim if digits < @digits { is_rounded(result, self, @digits - digits) }
+
+  if digits >= @digits { return self }
+  dropped = @digits - digits
+  mantissa = mantissas.drop_digits(@mantissa, dropped)
+  proof rounding_keeps_size(mantissa.value(), @mantissa.value(), digits, dropped)
+
+  // A carry, as from 9.99 to 10.0, makes one digit too many, and that digit is a zero.
+  if mantissa == mantissas.power_of_ten(digits) {
+    one = mantissas.power_of_ten(digits - 1)
+    return Number { ..self, mantissa: one, digits, exponent: @exponent + dropped + 1 }
+  }
+
+  Number { ..self, mantissa, digits, exponent: @exponent + dropped }
+}
+
+// Whether `rounded` is as near as it can be to `exact` without the last `dropped` digits of that.
+pub spec fn is_rounded(rounded: Number, exact: Number, dropped: Int) -> Bool {
+  carry = rounded.exponent - exact.exponent - dropped
+  steps = rounded.mantissa.value() * pow10(carry)
+  carry >= 0 and mantissas.is_nearest_even(steps, exact.mantissa.value(), pow10(dropped))
+}
+
+proof fn rounding_keeps_size(rounded: Int, exact: Int, kept: Int, dropped: Int) {
+  require kept >= 1, dropped >= 1, has_digits(exact, kept + dropped)
+  require mantissas.is_nearest_even(rounded, exact, pow10(dropped))
+
+  claim pow10(kept - 1) <= rounded <= pow10(kept)
+  claim if exact <= pow10(kept + dropped - 1) { rounded == pow10(kept - 1) }
+
+  pow10_of_sum(kept, dropped)
+  pow10_of_sum(kept - 1, dropped)
+}

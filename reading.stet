@@ -9,11 +9,14 @@ import u128 { U128 }
 import unicode
 import ./mantissa { max_digits }
 import ./notation
-import ./number { Number, max_power }
+import ./number as numbers { Number, max_power }
 import ./units
 
 pub type Unit = units.Unit
 pub type Prefix = units.Prefix
+
+// How many significant digits to round to.
+pub type Precision = Int where it >= 1
 
 // The number is always in the unit itself, and the prefix only says how to write it. The fields
 // are private so that callers can't use `==`, which would tell 4.70 kΩ from 4700 Ω.
@@ -110,3 +113,17 @@ Reading is Shown {
 // column that's headed with the unit. The value is exact, but may end in zeros that aren't
 // significant: 4.70 kΩ that's rescaled to ohms is "4700".
 pub fn Reading.plain_number(self) -> Text { notation.plain(@number, @prefix) }
+
+// Rounds half to even, to at most `digits` significant digits. A reading that has fewer is left as
+// it is, since added zeros would claim a precision that wasn't measured.
+pub fn Reading.round(self, digits: Precision) -> Reading {
+  claim result.digits() == min(@digits(), digits) and result.is_negative() == @is_negative()
+  claim result.unit == @unit and result.prefix == @prefix
+  claim if digits >= @digits() {
+    result.number == @number
+  } else {
+    numbers.is_rounded(result.number, @number, @digits() - digits)
+  }
+
+  Reading { ..self, number: @number.round(digits) }
+}

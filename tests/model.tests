@@ -81,3 +81,22 @@ pub fn contents(reading: Reading) -> (Bool, Text, Int, Int, Unit) {
     reading.unit(),
   )
 }
+
+// Rounds as it's taught in school, and returns the digits and the power of ten of the last one.
+pub fn Sample.rounded(self, count: Int) -> (List<Int>, Int) {
+  all = @digits()
+  if all.size <= count { return (all, @exponent()) }
+
+  var kept = copy all[..count]
+  exponent = @exponent() + all.size - count
+  is_tie = all[count] == 5 and all[count + 1..].all(digit => digit == 0)
+  if all[count] < 5 or (is_tie and kept[count - 1] % 2 == 0) { return (kept, exponent) }
+
+  for at in reverse 0..count {
+    kept[at] = (kept[at] + 1) % 10
+    if kept[at] != 0 { return (kept, exponent) }
+  }
+
+  kept[0] = 1
+  (kept, exponent + 1)
+}

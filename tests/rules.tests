@@ -25,3 +25,12 @@ test "under every prefix, the plain number has the same value" (sample: Sample, 
   expect value_shown(plain, prefix.power) == value_shown(joined(sample.digits()), sample.exponent())
   expect plain.starts_with("-") == sample.is_negative and not plain.contains("E")
 }
+
+test "rounding agrees with the model, at every count of digits" (sample: Sample) {
+  for count in 1..=39 {
+    (digits, exponent) = sample.rounded(count)
+    rounded = sample.parse().round(count)
+    expect digits_shown(rounded.text()) == joined(digits)
+    expect rounded.exponent() == exponent and rounded.is_negative() == sample.is_negative
+  }
+}
