@@ -1,6 +1,5 @@
 // Writes a number as a multiple of a prefix, so that 4700 in kilo is "4.700".
 
-import u128
 import ./number { Number }
 import ./units { Prefix }
 
@@ -21,7 +20,7 @@ pub fn plain(number: Number, prefix: Prefix) -> Text {
   if exponent <= 0 { return with_point(number, -exponent) }
 
   whole = with_point(number, 0)
-  if number.mantissa == u128.zero { whole } else { whole + "0".repeat(exponent) }
+  if number.is_zero() { whole } else { whole + "0".repeat(exponent) }
 }
 
 // Writes the sign and the mantissa, with this many places after the point.
@@ -30,4 +29,12 @@ fn with_point(number: Number, places: Size) -> Text {
   var digits = "{number.mantissa}".pad_start(places + 1, '0')
   if places > 0 { digits.insert(digits.size - places, ".") }
   "{sign}{digits}"
+}
+
+// Chooses the prefix that puts a number from 1 up to 1000, or the next one up if that would take a
+// zero that isn't significant. Returns none if the number is beyond the prefixes.
+pub fn engineering_prefix(number: Number) -> Prefix? {
+  usual = number.leading_power().floor_div(3) * 3
+  power = if number.exponent > usual { usual + 3 } else { usual }
+  Prefix.all.first_where(prefix => prefix.power == power)
 }

@@ -47,6 +47,8 @@ pub fn Number.of(is_negative: Bool, significant: [u8], exponent: Int) -> Number?
   Number { is_negative, mantissa, digits, exponent }
 }
 
+pub fn Number.is_zero(self) -> Bool { @mantissa == u128.zero }
+
 // The power of ten that the first digit stands for.
 pub fn Number.leading_power(self) -> Int { @exponent + @digits - 1 }
 

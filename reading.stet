@@ -127,3 +127,29 @@ pub fn Reading.round(self, digits: Precision) -> Reading {
 
   Reading { ..self, number: @number.round(digits) }
 }
+
+// Rescales to an engineering prefix, so that 4700 Ω becomes 4.700 kΩ. It never needs a zero that
+// isn't significant, so 4.7E5 Ω becomes 0.47 MΩ. Beyond the prefixes, it uses the unit alone.
+pub fn Reading.normalize(self) -> Reading {
+  claim result.number == @number and result.unit == @unit and result.prefix.power % 3 == 0
+
+  // Within the prefixes' reach, it has at most three digits before the point, and they're all
+  // significant. It's below 1 only if the next prefix down would need a zero added.
+  spec leading = @exponent() + @digits() - 1
+  claim if @mantissa() != u128.zero and -30 <= leading < 30 {
+    @exponent() <= result.prefix.power
+      and leading < result.prefix.power + 3
+      and (leading >= result.prefix.power or @exponent() > result.prefix.power - 3)
+  }
+
+  // A zero has no size to choose a prefix by, and "0.000 V" shouldn't turn into "0 mV".
+  if @number.is_zero() and @prefix.is_engineering() { return self }
+  @rescale(notation.engineering_prefix(@number) else :base)
+}
+
+// Writes the reading with an engineering prefix, rounded half to even to at most `digits`
+// significant digits. By default it keeps them all.
+pub fn Reading.format(self, digits: Precision = max_digits) -> Text {
+  // Rounding comes first, since it can carry a reading up to the next prefix.
+  @round(digits).normalize().text()
+}

@@ -115,3 +115,44 @@ test "the 38th digit counts in rounding" {
   expect rounded("9.{"9".repeat(37)} V", 37) == "10.{"0".repeat(35)} V"
   expect rounded("{"9".repeat(38)} V", Int.max_value()) == "{"9".repeat(38)} V"
 }
+
+fn formatted(text: Str) -> Text { parse(text).format() }
+
+test formatted {
+  "4.70kΩ"      => "4.70 kΩ"
+  "-1.25E-3 A"  => "-1.25 mA"
+  "3.3 V"       => "3.3 V"
+  "12.0 mF"     => "12.0 mF"
+  "4700 ohm"    => "4.700 kΩ"
+  "0.470 uF"    => "470 nF"
+  "1013.25 hPa" => "101.325 kPa"
+  "999.9 V"     => "999.9 V"
+  "1000 V"      => "1.000 kV"
+}
+
+test "a zero that isn't significant is never added" {
+  expect formatted("4.7E5 Ω") == "0.47 MΩ"
+  expect formatted("0.47 µF") == "0.47 µF"
+  expect formatted("5E1 V") == "0.05 kV"
+  expect parse("3.3 V").format(digits: 5) == "3.3 V"
+}
+
+test "a zero keeps its places and its sign" {
+  text = each("0 V", "0.000 V", "-0.00 mV", "0.00000000 kV")
+  expect formatted(text) == text
+  expect formatted("0.00 cm") == "0.0 mm"
+}
+
+test "beyond the prefixes, an exponent is used" {
+  expect formatted("9.99E32 g") == "999 Qg"
+  expect formatted("1000 Qg") == "1.000E33 g"
+  expect formatted("1.00E-30 g") == "1.00 qg"
+  expect formatted("0.999 qg") == "9.99E-31 g"
+}
+
+test "the prefix is chosen after rounding" {
+  expect parse("999.5 V").format(3) == "1.00 kV"
+  expect parse("999.4 V").format(3) == "999 V"
+  expect parse("0.99996 mA").format(4) == "1.000 mA"
+  expect parse("474.9 kΩ").format(2) == "0.47 MΩ"
+}

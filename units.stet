@@ -87,3 +87,6 @@ pub fn read_symbol(symbol: Str) -> (Prefix, Unit)? {
 
   none
 }
+
+// The engineering prefixes are the powers of a thousand, which leaves out centi and its like.
+pub fn Prefix.is_engineering(self) -> Bool { @power % 3 == 0 }

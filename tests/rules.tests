@@ -34,3 +34,24 @@ test "rounding agrees with the model, at every count of digits" (sample: Sample)
     expect rounded.exponent() == exponent and rounded.is_negative() == sample.is_negative
   }
 }
+
+test "a reading that's formatted at its own precision reads back the same" (sample: Sample) {
+  parsed = sample.parse()
+  text = parsed.format()
+  expect parsed.format(parsed.digits()) == text
+  expect digits_shown(text) == joined(sample.digits())
+  expect contents(reading.parse(text)) == contents(parsed)
+  expect reading.parse(text).format() == text
+}
+
+test "formatting shows the rounded digits and their value" (sample: Sample) {
+  for count in 1..=39 {
+    (digits, exponent) = sample.rounded(count)
+    text = sample.parse().format(count)
+    power = reading.parse(text).prefix().power
+    expect digits_shown(text) == joined(digits) and digits.size <= count
+    expect value_shown(text.cut(' ').0, power) == value_shown(joined(digits), exponent)
+    expect text.starts_with("-") == sample.is_negative and text.ends_with(sample.unit.symbol)
+    expect power % 3 == 0
+  }
+}
