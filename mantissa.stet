@@ -48,6 +48,17 @@ pub fn power_of_ten(power: Int) -> U128 {
   product
 }
 
+// Adds zeros to a mantissa of `digits` digits, until it has `width`.
+pub fn widen(mantissa: U128, digits: DigitCount, width: DigitCount) -> U128 {
+  proved require digits <= width, mantissa.value() < pow10(digits)
+
+  claim result.value() == mantissa.value() * pow10(width - digits)
+
+  proof pow10_of_sum(digits, width - digits)
+  proof fits(width)
+  mantissa.checked_mul(power_of_ten(width - digits)) else never
+}
+
 // Whether `rounded` is the multiple of `step` that's nearest to `exact`, or the even one of two.
 pub spec fn is_nearest_even(rounded: Int, exact: Int, step: Int) -> Bool {
   twice_error = 2 * (rounded * step - exact)

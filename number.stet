@@ -91,3 +91,53 @@ proof fn rounding_keeps_size(rounded: Int, exact: Int, kept: Int, dropped: Int) 
   pow10_of_sum(kept, dropped)
   pow10_of_sum(kept - 1, dropped)
 }
+
+// The exact value, as a count of 10^`exponent`, for an exponent that's no higher than its own.
+pub spec fn Number.count_of(self, exponent: Int) -> Int {
+  size = @mantissa.value() * pow10(@exponent - exponent)
+  if @is_negative { -size } else { size }
+}
+
+pub fn Number.is_below(self, other: Number) -> Bool {
+  spec lowest = min(@exponent, other.exponent)
+  claim result == (@count_of(lowest) < other.count_of(lowest))
+
+  match (@is_negative, other.is_negative) {
+    (false, false) => is_nearer_zero(self, other)
+    (true, true) => is_nearer_zero(other, self)
+    (true, false) => not (@is_zero() and other.is_zero())
+    (false, true) => false
+  }
+}
+
+// Giving both the same exponent could overflow, so that's only done once they're known to start at
+// the same place.
+fn is_nearer_zero(a: Number, b: Number) -> Bool {
+  spec lowest = min(a.exponent, b.exponent)
+  claim result == (a.count_of(lowest).abs() < b.count_of(lowest).abs())
+
+  if a.is_zero() or b.is_zero() { return not b.is_zero() }
+
+  if a.leading_power() != b.leading_power() {
+    proof earlier_start_is_larger(a, b, lowest)
+    proof earlier_start_is_larger(b, a, lowest)
+    return a.leading_power() < b.leading_power()
+  }
+
+  width = max(a.digits, b.digits)
+  mantissas.widen(a.mantissa, a.digits, width).less(mantissas.widen(b.mantissa, b.digits, width))
+}
+
+proof fn earlier_start_is_larger(a: Number, b: Number, lowest: Int) {
+  require lowest <= a.exponent, lowest <= b.exponent, b.mantissa.value() > 0
+
+  claim if a.exponent + a.digits < b.exponent + b.digits {
+    a.count_of(lowest).abs() < b.count_of(lowest).abs()
+  }
+
+  pow10_of_sum(a.digits, a.exponent - lowest)
+  pow10_of_sum(b.digits - 1, b.exponent - lowest)
+  if a.exponent + a.digits < b.exponent + b.digits {
+    pow10_grows(a.exponent + a.digits - lowest, b.exponent + b.digits - 1 - lowest)
+  }
+}

@@ -153,3 +153,26 @@ pub fn Reading.format(self, digits: Precision = max_digits) -> Text {
   // Rounding comes first, since it can carry a reading up to the next prefix.
   @round(digits).normalize().text()
 }
+
+pub type Order = less | equal | greater
+pub data DifferentUnits { left: Unit, right: Unit }
+
+DifferentUnits is Shown {
+  fn text(self) -> Text {
+    "a reading in {@left.symbol} can't be compared with one in {@right.symbol}"
+  }
+}
+
+// Compares the exact values, so 4.70 kΩ equals 4700 Ω, and -0 V equals 0 V.
+pub fn Reading.compare(self, other: Reading) -> Order fails DifferentUnits {
+  spec lowest = min(@exponent(), other.exponent())
+  spec difference = @number.count_of(lowest) - other.number.count_of(lowest)
+  claim fails == (@unit != other.unit)
+  claim if succeeds {
+    (result == :less) == (difference < 0) and (result == :equal) == (difference == 0)
+  }
+
+  if @unit != other.unit { fail DifferentUnits { left: @unit, right: other.unit } }
+  if @number.is_below(other.number) { return :less }
+  if other.number.is_below(@number) { :greater } else { :equal }
+}

@@ -156,3 +156,25 @@ test "the prefix is chosen after rounding" {
   expect parse("0.99996 mA").format(4) == "1.000 mA"
   expect parse("474.9 kΩ").format(2) == "0.47 MΩ"
 }
+
+fn compared(left: Str, right: Str) -> Order { parse(left).compare(parse(right)) }
+
+test compared {
+  "4.70kΩ", "4700 ohm"           => :equal
+  "999 mV", "1 V"                => :less
+  "1.01 V", "1.1 V"              => :less
+  "-2 A", "-1999 mA"             => :less
+  "1 pA", "-1 kA"                => :greater
+  "-0.0 V", "0 kV"               => :equal
+  "0E9 V", "1 nV"                => :less
+  "-1 nV", "-0E9 V"              => :less
+  "1E32000 V", "1E-32000 V"      => :greater
+  "1.{"0".repeat(36)}1 V", "1 V" => :greater
+  "{"9".repeat(38)} V", "9E37 V" => :greater
+}
+
+test "readings in different units don't compare, even if they're zero" {
+  expect compared("0 V", "0 A") fails DifferentUnits { left: :volt, right: :ampere }
+  expect "{DifferentUnits { left: :volt, right: :ohm }}"
+    == "a reading in V can't be compared with one in Ω"
+}

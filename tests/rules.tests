@@ -1,6 +1,6 @@
 // The rules in NOTES.md, tried on generated readings.
 
-import ../reading { Prefix }
+import ../reading { Prefix, Reading }
 import ./model { Sample, contents, digits_shown, joined, value_shown }
 
 test "a reading holds just what was written" (sample: Sample) {
@@ -53,5 +53,26 @@ test "formatting shows the rounded digits and their value" (sample: Sample) {
     expect value_shown(text.cut(' ').0, power) == value_shown(joined(digits), exponent)
     expect text.starts_with("-") == sample.is_negative and text.ends_with(sample.unit.symbol)
     expect power % 3 == 0
+  }
+}
+
+test "rescaling through any prefixes leaves a reading equal" (sample: Sample, path: List<Prefix>) {
+  var rescaled = sample.parse()
+  for prefix in path { rescaled = reading.parse(rescaled.rescale(prefix).text()) }
+  expect rescaled.compare(sample.parse()) == :equal
+}
+
+test "small readings compare as whole numbers of millivolts do" {
+  var readings = List<(Reading, Int)>()
+  for count in [-1000, -101, -100, -10, -9, -1, 0, 1, 9, 10, 11, 99, 100, 101, 1000] {
+    for (symbol, millivolts) in [("mV", 1), ("cV", 10), ("dV", 100), ("V", 1000)] {
+      readings.push((reading.parse("{count} {symbol}"), count * millivolts))
+    }
+  }
+
+  for (left, a) in readings {
+    for (right, b) in readings {
+      expect left.compare(right) == if a < b { :less } else if a > b { :greater } else { :equal }
+    }
   }
 }
