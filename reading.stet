@@ -176,3 +176,19 @@ pub fn Reading.compare(self, other: Reading) -> Order fails DifferentUnits {
   if @number.is_below(other.number) { return :less }
   if other.number.is_below(@number) { :greater } else { :equal }
 }
+
+pub data TooLargeForFloat {}
+
+TooLargeForFloat is Shown {
+  fn text(self) -> Text { "the reading is too large for a 64-bit float" }
+}
+
+// Returns the nearest float, in the unit itself unless a prefix is given, and whatever the
+// reading's own prefix is. This is the package's only use of floats.
+pub restricted fn to_float_lossy(reading: Reading, prefix: Prefix = :base) -> F64
+    fails TooLargeForFloat {
+  weakens "The value is rounded to a binary float, which may lose digits, and its precision is forgotten."
+
+  // Going through text rounds once. Multiplying by a power of ten would round twice.
+  notation.significant(reading.number, prefix).to_float() else fail TooLargeForFloat {}
+}

@@ -178,3 +178,29 @@ test "readings in different units don't compare, even if they're zero" {
   expect "{DifferentUnits { left: :volt, right: :ohm }}"
     == "a reading in V can't be compared with one in Ω"
 }
+
+fn as_float(text: Str) -> F64 { to_float_lossy(parse(text)) }
+
+test "a reading converts to the nearest float" {
+  expect as_float("4.70kΩ") == 4700.0
+  expect as_float("-1.25E-3 A") == -0.00125
+  expect as_float("1.1 mV") == 0.0011
+  expect as_float("100 ZHz") == 1e23
+  expect as_float("9007199254740993 Hz") == 9007199254740992.0  // This is a tie between two floats.
+  expect as_float("9007199254740993.0000000000000000000001 Hz") == 9007199254740994.0
+  expect as_float("1.7976931348623157E308 V") == F64.max_value()
+  expect as_float("1E-32000 V") == 0.0
+}
+
+test "a float can be in a prefix of the caller's choice" {
+  expect to_float_lossy(parse("-1.25E-3 A"), :milli) == -1.25
+  expect to_float_lossy(parse("1E309 V"), :kilo) == 1e306
+}
+
+test "a reading that's too large for a float is refused" {
+  expect as_float(each("1.8E308 V", "-1E32000 V")) fails TooLargeForFloat {}
+}
+
+test "a float that's printed as a reading comes back the same" (value: F64) {
+  if value.is_finite() { expect as_float("{value} V") == value }
+}
