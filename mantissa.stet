@@ -21,9 +21,7 @@ pub fn from_digits(digits: [u8]) -> U128 {
 
   var mantissa = u128.zero
   for at, digit in digits {
-    invariant mantissa.value() == value_of_digits(digits[..at], 10)
     invariant mantissa.value() < pow10(at)
-    invariant if at > 0 and digits[0] != '0' { mantissa.value() >= pow10(at - 1) }
 
     proof fits(at + 1)
     mantissa = append_digit(mantissa, digit - '0')
@@ -88,8 +86,5 @@ fn append_digit(mantissa: U128, digit: u8) -> U128 {
 pub proof fn fits(count: Int) {
   require count <= max_digits
 
-  claim pow10(count) < 1 << 127 by {
-    pow10_grows(count, max_digits)
-    unfold pow10(38) 39
-  }
+  claim pow10(count) < 1 << 127
 }

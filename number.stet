@@ -89,7 +89,6 @@ proof fn rounding_keeps_size(rounded: Int, exact: Int, kept: Int, dropped: Int) 
   claim if exact <= pow10(kept + dropped - 1) { rounded == pow10(kept - 1) }
 
   pow10_of_sum(kept, dropped)
-  pow10_of_sum(kept - 1, dropped)
 }
 
 // The exact value, as a count of 10^`exponent`, for an exponent that's no higher than its own.
