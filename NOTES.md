@@ -13,3 +13,15 @@
 4. A unit or a prefix that isn't known is refused, and never guessed.
 5. Readings compare by their exact values, however they're written, and volts never compare with amperes.
 6. My value never becomes a binary float unless I call the one marked function, and I can ban that.
+
+## Other rules that a user would notice
+- A zero has one significant digit, and keeps its sign and its places, so "-0.000 V" is written just so at any precision. It keeps its prefix too, if that's an engineering one. Its last place has to be within the range of sizes. All zeros of a unit compare as equal.
+- A letter that stands alone is a unit and not a prefix. So "4.7m" is meters, "4.7K" is kelvins, and "4.7k" is refused.
+- An E is an exponent only if digits follow it, so "2EV" is 2 exavolts.
+- Only a point marks the decimals, and digits can't be grouped. "1,5 V" and "4 700 Ω" are refused.
+- Both of Unicode's characters for Ω, and both for µ, are read. U+03A9 and U+00B5 are the ones written, and a space goes between the number and its symbol.
+- c, d, da and h are read, and can be rescaled to, but `format` never chooses them.
+- Beyond the prefixes, `format` writes an exponent and the unit alone, as in "1.000E33 g".
+- `text` uses an exponent if the significant digits stop short of the ones place, or start more than 30 places after the point.
+- Units are never converted, so joules don't compare with watt-hours.
+- A reading that's too small for a float converts to 0.
