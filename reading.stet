@@ -7,6 +7,7 @@ must not panic
 import decimal
 import u128 { U128 }
 import unicode
+import ./grammar
 import ./mantissa { max_digits }
 import ./notation
 import ./number as numbers { Number, max_power }
@@ -46,9 +47,9 @@ ParseError is Shown {
 pub fn parse(text: Str) -> Reading fails ParseError {
   // All that follows the number spells the prefix and the unit, and a known symbol isn't refused.
   spec after_number = split_off_symbol(text).1
-  claim if succeeds { units.spells(after_number, result.prefix, result.unit) }
+  claim if succeeds { grammar.spells(after_number, result.prefix, result.unit) }
   claim if fails :unknown_unit(_) {
-    every prefix: Prefix, unit: Unit { not units.spells(after_number, prefix, unit) }
+    every prefix: Prefix, unit: Unit { not grammar.spells(after_number, prefix, unit) }
   }
 
   (numeral, symbol) = split_off_symbol(text)

@@ -1,5 +1,7 @@
 // The units and the SI prefixes, and how they're spelled. Case matters, since mW isn't MW.
 
+import ./grammar { spells, spells_prefix, spells_unit }
+
 pub table Unit | symbol: Str {
   volt         | "V"
   ampere       | "A"
@@ -56,18 +58,15 @@ pub table Prefix | symbol: Str | power: Int {
 
 // Unicode has two characters that look like Ω and two like µ, and many instruments have neither.
 pub fn Unit.is_spelled(self, text: Str) -> Bool {
+  claim result == spells_unit(text, self)
+
   text == @symbol or (self == :ohm and (text == "\u{2126}" or text == "ohm" or text == "Ohm"))
 }
 
 pub fn Prefix.is_spelled(self, text: Str) -> Bool {
-  text == @symbol or (self == :micro and (text == "\u{3bc}" or text == "u"))
-}
+  claim result == spells_prefix(text, self)
 
-// Whether the whole of `symbol` is this prefix followed by this unit.
-pub spec fn spells(symbol: Str, prefix: Prefix, unit: Unit) -> Bool {
-  any at in 0..=symbol.size {
-    symbol.is_boundary(at) and prefix.is_spelled(symbol[..at]) and unit.is_spelled(symbol[at..])
-  }
+  text == @symbol or (self == :micro and (text == "\u{3bc}" or text == "u"))
 }
 
 // Reads a symbol such as "kΩ". No symbol can be split in two ways, which a test checks, so the

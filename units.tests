@@ -1,3 +1,5 @@
+import ./tests/spellings
+
 test read_symbol {
   "V"   => (:base, :volt)
   "kΩ"  => (:kilo, :ohm)
@@ -20,18 +22,26 @@ test "an unknown unit or prefix is refused" {
   expect read_symbol(symbol) is none
 }
 
+test "a letter in the wrong case isn't taken for a unit or a prefix" {
+  expect read_symbol(each("w", "kw", "gW", "gHz", "tV", "UA", "NF", "wh", "OHM")) is none
+}
+
 // If a new unit made some symbol ambiguous, one of its two meanings would fail here.
 test "every spelling of every prefix and unit reads as just that pair" {
-  prefixes = Prefix.all.map(prefix => (prefix.symbol, prefix))
-    + [("u", :micro), ("\u{b5}", :micro), ("\u{3bc}", :micro)]
-  units = Unit.all.map(unit => (unit.symbol, unit))
-    + [("ohm", :ohm), ("Ohm", :ohm), ("\u{3a9}", :ohm), ("\u{2126}", :ohm)]
-
-  for (prefix_text, prefix) in prefixes {
-    for (unit_text, unit) in units {
-      expect read_symbol("{prefix_text}{unit_text}") == (prefix, unit)
+  for prefix in Prefix.all {
+    for unit in Unit.all {
+      for prefix_text in spellings.of_prefix(prefix) {
+        for unit_text in spellings.of_unit(unit) {
+          expect read_symbol("{prefix_text}{unit_text}") == (prefix, unit)
+        }
+      }
     }
   }
+}
+
+test "the first spelling is the one that's written" {
+  for prefix in Prefix.all { expect prefix.symbol == spellings.of_prefix(prefix)[0] }
+  for unit in Unit.all { expect unit.symbol == spellings.of_unit(unit)[0] }
 }
 
 test "the prefixes have the powers that the SI gives them" {

@@ -1,0 +1,71 @@
+// What README.md says that a reading looks like, for the claims to be checked against. None of this
+// is built. It repeats the tables in units.stet on purpose, and shares no code with the parser or
+// the writer, so that a slip in one of those can't change the claims too.
+
+import ./units { Prefix, Unit }
+
+// Every spelling of a unit.
+pub spec fn spells_unit(text: [u8], unit: Unit) -> Bool {
+  match unit {
+    :volt => text == "V"
+    :ampere => text == "A"
+    :ohm => text == "\u{3a9}" or text == "\u{2126}" or text == "ohm" or text == "Ohm"
+    :farad => text == "F"
+    :henry => text == "H"
+    :siemens => text == "S"
+    :coulomb => text == "C"
+    :watt => text == "W"
+    :volt_ampere => text == "VA"
+    :watt_hour => text == "Wh"
+    :ampere_hour => text == "Ah"
+    :joule => text == "J"
+    :electronvolt => text == "eV"
+    :tesla => text == "T"
+    :weber => text == "Wb"
+    :hertz => text == "Hz"
+    :second => text == "s"
+    :meter => text == "m"
+    :gram => text == "g"
+    :newton => text == "N"
+    :pascal => text == "Pa"
+    :kelvin => text == "K"
+  }
+}
+
+// Every spelling of a prefix.
+pub spec fn spells_prefix(text: [u8], prefix: Prefix) -> Bool {
+  match prefix {
+    :quecto => text == "q"
+    :ronto => text == "r"
+    :yocto => text == "y"
+    :zepto => text == "z"
+    :atto => text == "a"
+    :femto => text == "f"
+    :pico => text == "p"
+    :nano => text == "n"
+    :micro => text == "\u{b5}" or text == "\u{3bc}" or text == "u"
+    :milli => text == "m"
+    :centi => text == "c"
+    :deci => text == "d"
+    :base => text == ""
+    :deca => text == "da"
+    :hecto => text == "h"
+    :kilo => text == "k"
+    :mega => text == "M"
+    :giga => text == "G"
+    :tera => text == "T"
+    :peta => text == "P"
+    :exa => text == "E"
+    :zetta => text == "Z"
+    :yotta => text == "Y"
+    :ronna => text == "R"
+    :quetta => text == "Q"
+  }
+}
+
+// Whether the whole of `symbol` is this prefix followed by this unit.
+pub spec fn spells(symbol: [u8], prefix: Prefix, unit: Unit) -> Bool {
+  any at in 0..=symbol.size {
+    spells_prefix(symbol[..at], prefix) and spells_unit(symbol[at..], unit)
+  }
+}
