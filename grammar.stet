@@ -69,3 +69,10 @@ pub spec fn spells(symbol: [u8], prefix: Prefix, unit: Unit) -> Bool {
     spells_prefix(symbol[..at], prefix) and spells_unit(symbol[at..], unit)
   }
 }
+
+// No symbol has two meanings.
+pub proof fn has_one_meaning(symbol: [u8], a: Prefix, x: Unit, b: Prefix, y: Unit) {
+  about spells(symbol, a, x), spells(symbol, b, y)
+
+  claim if spells(symbol, a, x) and spells(symbol, b, y) { a == b and x == y }
+}
