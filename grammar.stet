@@ -76,3 +76,42 @@ pub proof fn has_one_meaning(symbol: [u8], a: Prefix, x: Unit, b: Prefix, y: Uni
 
   claim if spells(symbol, a, x) and spells(symbol, b, y) { a == b and x == y }
 }
+
+// What a written number says, which is ±mantissa × 10^exponent. The mantissa has every digit that
+// was written, so "4.70" is 470 and -2, and "4.7" is 47 and -1.
+pub spec data Numeral { is_negative: Bool, mantissa: Int, exponent: Int }
+
+// Reads a sign, digits with a point, and an exponent, of which only one digit has to be there.
+// Returns none unless that's the whole of the text.
+pub spec fn numeral(text: [u8]) -> Numeral? {
+  claim if result is some(written) { written.mantissa >= 0 }
+
+  whole = text[whole_start(text)..whole_end(text)]
+  fraction = text[fraction_start(text)..fraction_end(text)]
+  if whole.is_empty() and fraction.is_empty() { return none }
+  exponent = try exponent_of(text[fraction_end(text)..])
+  Numeral {
+    is_negative: text.starts_with("-"),
+    mantissa: value_of_digits(whole + fraction, 10),
+    exponent: exponent - fraction.size,
+  }
+}
+
+const digit_set = ascii_set("0123456789")
+
+pub spec fn whole_start(text: [u8]) -> Int {
+  if text.starts_with("-") or text.starts_with("+") { 1 } else { 0 }
+}
+
+pub spec fn whole_end(text: [u8]) -> Int { text.skip(whole_start(text), digit_set) }
+
+pub spec fn fraction_start(text: [u8]) -> Int {
+  if text.get(whole_end(text)) == '.' { whole_end(text) + 1 } else { whole_end(text) }
+}
+
+pub spec fn fraction_end(text: [u8]) -> Int { text.skip(fraction_start(text), digit_set) }
+
+pub spec fn exponent_of(text: [u8]) -> Int? {
+  if text.is_empty() { return 0 }
+  if text[0] == 'e' or text[0] == 'E' { parsed_int(text[1..]) } else { none }
+}

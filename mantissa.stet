@@ -88,3 +88,9 @@ pub proof fn fits(count: Int) {
 
   claim pow10(count) < 1 << 127
 }
+
+pub proof fn leading_zeros_add_nothing(digits: [u8], zeros: Int) {
+  require 0 <= zeros <= digits.size, every at in 0..zeros { digits[at] == '0' }
+
+  claim value_of_digits(digits[zeros..], 10) == value_of_digits(digits, 10)
+}

@@ -4,13 +4,13 @@ pub module
 
 must not panic
 
-import decimal
 import u128 { U128 }
 import unicode
-import ./grammar
-import ./mantissa { max_digits }
+import ./grammar { Numeral }
+import ./mantissa as mantissas { max_digits }
 import ./notation
 import ./number as numbers { Number, max_power }
+import ./scanning
 import ./units
 
 pub type Unit = units.Unit
@@ -52,18 +52,31 @@ pub fn parse(text: Str) -> Reading fails ParseError {
     every prefix: Prefix, unit: Unit { not grammar.spells(after_number, prefix, unit) }
   }
 
+  // The value and the digits are the ones that were written.
+  claim if succeeds {
+    grammar.numeral(split_off_symbol(text).0) is some(said) and result.is_written_as(said)
+  }
+
   (numeral, symbol) = split_off_symbol(text)
-  written = decimal.split(numeral) else fail :bad_number
+  written = scanning.split_numeral(numeral) else fail :bad_number
   if symbol.is_empty() { fail :missing_unit }
   (prefix, unit) = units.read_symbol(symbol) else fail :unknown_unit(symbol)
 
   digits = written.digits()
   significant = digits.trim_start_chars("0").bytes
+  proof mantissas.leading_zeros_add_nothing(digits, digits.size - significant.size)
   if significant.size > max_digits { fail :too_many_digits }
 
   exponent = written.scale() + prefix.power
   number = Number.of(written.is_negative, significant, exponent) else fail :out_of_range
   Reading { number, prefix, unit }
+}
+
+// Whether this number, under the reading's prefix, has the reading's sign, digits and value.
+spec fn Reading.is_written_as(self, numeral: Numeral) -> Bool {
+  numeral.is_negative == @is_negative()
+    and numeral.mantissa == @mantissa().value()
+    and numeral.exponent + @prefix().power == @exponent()
 }
 
 // The comma is here so that "1,5 V" is blamed on its number and not on its unit.
