@@ -2,6 +2,7 @@
 // is built. It repeats the tables in units.stet on purpose, and shares no code with the parser or
 // the writer, so that a slip in one of those can't change the claims too.
 
+import unicode
 import ./units { Prefix, Unit }
 
 // Every spelling of a unit.
@@ -114,4 +115,24 @@ pub spec fn fraction_end(text: [u8]) -> Int { text.skip(fraction_start(text), di
 pub spec fn exponent_of(text: [u8]) -> Int? {
   if text.is_empty() { return 0 }
   if text[0] == 'e' or text[0] == 'E' { parsed_int(text[1..]) } else { none }
+}
+
+// How many of the digits are significant, which is all from the first that isn't 0. A zero has one.
+pub spec fn Numeral.digits(self) -> Int { decimal(max(@mantissa, 0)).size }
+
+// Whether the number, with this prefix, is from 1E-32000 to 1E32000 in size. For a zero, that's
+// asked of its last place.
+pub spec fn Numeral.is_in_range(self, prefix: Prefix) -> Bool {
+  leading = @exponent + prefix.power + @digits() - 1
+  -32_000 <= leading < 32_000 or (leading == 32_000 and @mantissa <= pow10(@digits() - 1))
+}
+
+// Whether the whole of `text` is this number, which takes `size` bytes, and then this prefix and
+// unit. There may be white space before, between and after the two, and nothing else.
+pub spec fn is_reading(text: Str, size: Int, number: Numeral, prefix: Prefix, unit: Unit) -> Bool {
+  trimmed = unicode.trim(text)
+  0 <= size <= trimmed.size
+    and trimmed.is_boundary(size)
+    and numeral(trimmed[..size]) == number
+    and spells(unicode.trim(trimmed[size..]), prefix, unit)
 }

@@ -5,7 +5,6 @@ pub module
 must not panic
 
 import u128 { U128 }
-import unicode
 import ./grammar { Numeral }
 import ./mantissa as mantissas { max_digits }
 import ./notation
@@ -45,19 +44,34 @@ ParseError is Shown {
 // Reads a number and a unit, which may have a prefix. Every digit from the first that isn't 0 is
 // significant, so "4700 Ω" has four and "0.0470 V" has three.
 pub fn parse(text: Str) -> Reading fails ParseError {
-  // All that follows the number spells the prefix and the unit, and a known symbol isn't refused.
-  spec after_number = split_off_symbol(text).1
-  claim if succeeds { grammar.spells(after_number, result.prefix, result.unit) }
-  claim if fails :unknown_unit(_) {
-    every prefix: Prefix, unit: Unit { not grammar.spells(after_number, prefix, unit) }
-  }
-
-  // The value and the digits are the ones that were written.
+  // The text is a number and a known symbol, with nothing left over, and the result is what they
+  // say.
   claim if succeeds {
-    grammar.numeral(split_off_symbol(text).0) is some(said) and result.is_written_as(said)
+    any size in 0..=text.size {
+      grammar.is_reading(text, size, result.numeral(), result.prefix(), result.unit())
+    }
   }
 
-  (numeral, symbol) = split_off_symbol(text)
+  // Every such text is read, unless it's beyond the limits.
+  claim every size in 0..=text.size {
+    every number: Numeral, prefix: Prefix, unit: Unit {
+      if grammar.is_reading(text, size, number, prefix, unit) {
+        if number.digits() > 38 {
+          fails :too_many_digits
+        } else if not number.is_in_range(prefix) {
+          fails :out_of_range
+        } else {
+          succeeds
+            and result.numeral() == number
+            and result.prefix() == prefix
+            and result.unit() == unit
+        }
+      }
+    }
+  }
+
+  proof scanning.cuts_after_numeral(text)
+  (numeral, symbol) = scanning.split_off_symbol(text)
   written = scanning.split_numeral(numeral) else fail :bad_number
   if symbol.is_empty() { fail :missing_unit }
   (prefix, unit) = units.read_symbol(symbol) else fail :unknown_unit(symbol)
@@ -65,6 +79,7 @@ pub fn parse(text: Str) -> Reading fails ParseError {
   digits = written.digits()
   significant = digits.trim_start_chars("0").bytes
   proof mantissas.leading_zeros_add_nothing(digits, digits.size - significant.size)
+  proof one_decimal(significant)
   if significant.size > max_digits { fail :too_many_digits }
 
   exponent = written.scale() + prefix.power
@@ -72,24 +87,13 @@ pub fn parse(text: Str) -> Reading fails ParseError {
   Reading { number, prefix, unit }
 }
 
-// Whether this number, under the reading's prefix, has the reading's sign, digits and value.
-spec fn Reading.is_written_as(self, numeral: Numeral) -> Bool {
-  numeral.is_negative == @is_negative()
-    and numeral.mantissa == @mantissa().value()
-    and numeral.exponent + @prefix().power == @exponent()
-}
-
-// The comma is here so that "1,5 V" is blamed on its number and not on its unit.
-const numeral_characters = ascii_set("0123456789+-.,eE")
-
-// Cuts "4.70 kΩ" into "4.70" and "kΩ".
-fn split_off_symbol(text: Str) -> (Str, Str) {
-  trimmed = unicode.trim(text)
-  run = trimmed[..trimmed.bytes.skip(0, numeral_characters)]
-
-  // An E with no digits after it isn't an exponent, but the start of a symbol such as eV or EHz.
-  numeral = run.trim_end_chars(ascii_set("eE"))
-  (numeral, unicode.trim(trimmed[numeral.size..]))
+// The reading's sign, digits and value, as a number that's written under its prefix.
+spec fn Reading.numeral(self) -> Numeral {
+  Numeral {
+    is_negative: @is_negative(),
+    mantissa: @mantissa().value(),
+    exponent: @exponent() - @prefix().power,
+  }
 }
 
 pub fn Reading.unit(self) -> Unit { @unit }

@@ -1,7 +1,95 @@
 // Finds the parts of a reading's text.
 
 import decimal { Written }
-import ./grammar { fraction_end, fraction_start, whole_end, whole_start }
+import unicode
+import ./grammar { Numeral, fraction_end, fraction_start, whole_end, whole_start }
+import ./units { Prefix, Unit }
+
+// The comma is here so that "1,5 V" is blamed on its number and not on its unit.
+const numeral_characters = ascii_set("0123456789+-.,eE")
+
+// Cuts "4.70 kΩ" into "4.70" and "kΩ".
+pub fn split_off_symbol(text: Str) -> (Str, Str) {
+  // Nothing is lost but white space.
+  spec whole = unicode.trim(text)
+  claim result.0.size <= whole.size
+    and whole.is_boundary(result.0.size)
+    and result.0 == whole[..result.0.size]
+    and result.1 == unicode.trim(whole[result.0.size..])
+
+  trimmed = trim(text)
+  run = trimmed[..trimmed.bytes.skip(0, numeral_characters)]
+
+  // An E with no digits after it isn't an exponent, but the start of a symbol such as eV or EHz.
+  numeral = run.trim_end_chars(ascii_set("eE"))
+  (numeral, trim(trimmed[numeral.size..]))
+}
+
+// This is `unicode.trim`, with the facts about it that the proofs need.
+fn trim(text: Str) -> Str {
+  claim result == unicode.trim(text)
+  claim if text.size > 0 and is_visible(text[0]) { text.starts_with(result) }
+
+  unicode.trim(text)
+}
+
+spec fn is_visible(byte: u8) -> Bool { '!' <= byte <= '~' }
+
+// If the text is a reading at all, it's cut where its number ends.
+pub proof fn cuts_after_numeral(text: Str) {
+  claim every size in 0..=text.size {
+    every number: Numeral, prefix: Prefix, unit: Unit {
+      if grammar.is_reading(text, size, number, prefix, unit) {
+        split_off_symbol(text).0.size == size
+      }
+    }
+  } by {
+    cuts_at(text, size, number, prefix, unit)
+  }
+}
+
+proof fn cuts_at(text: Str, size: Int, number: Numeral, prefix: Prefix, unit: Unit) {
+  require grammar.is_reading(text, size, number, prefix, unit)
+
+  claim split_off_symbol(text).0.size == size
+
+  trimmed = unicode.trim(text)
+  numeral_has_only_its_characters(trimmed[..size])
+  symbol_ends_the_run(trimmed[size..], prefix, unit)
+  end = trimmed.bytes.skip(0, numeral_characters)
+  prove every at in 0..size { numeral_characters.has(trimmed[at]) }
+  prove size <= end <= size + 2
+  prove every at in size..end { is_e(trimmed[at]) }
+}
+
+spec fn is_e(byte: u8) -> Bool { byte == 'e' or byte == 'E' }
+
+proof fn numeral_has_only_its_characters(text: [u8]) {
+  require grammar.numeral(text) is not none
+
+  claim every byte in text { numeral_characters.has(byte) }
+  claim text.size > 0 and not is_e(text[text.size - 1])
+}
+
+// The most that a symbol shares with a number is the two letters at the start of "EeV".
+spec fn ends_a_run(rest: [u8]) -> Bool {
+  any at in 0..=2 {
+    at < rest.size
+      and not numeral_characters.has(rest[at])
+      and every before in 0..at { is_e(rest[before]) }
+  }
+}
+
+proof fn symbol_ends_the_run(rest: Str, prefix: Prefix, unit: Unit) {
+  require grammar.spells(unicode.trim(rest), prefix, unit)
+
+  claim ends_a_run(rest)
+
+  symbol = trim(rest)
+  prove ends_a_run(symbol)
+  prove rest.size > 0
+  prove if numeral_characters.has(rest[0]) { rest.starts_with(symbol) }
+}
 
 // This is `decimal.split`, with the proof that it reads a number just as the grammar does. It
 // clamps a huge exponent, which is out of range either way.
