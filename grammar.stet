@@ -120,6 +120,12 @@ pub spec fn exponent_of(text: [u8]) -> Int? {
 // How many of the digits are significant, which is all from the first that isn't 0. A zero has one.
 pub spec fn Numeral.digits(self) -> Int { decimal(max(@mantissa, 0)).size }
 
+// The same value, with zeros added to reach the ones place if it stops short of that.
+pub spec fn Numeral.written_out(self) -> Numeral {
+  if @exponent <= 0 { return self }
+  Numeral { ..self, mantissa: @mantissa * pow10(@exponent), exponent: 0 }
+}
+
 // Whether the number, with this prefix, is from 1E-32000 to 1E32000 in size. For a zero, that's
 // asked of its last place.
 pub spec fn Numeral.is_in_range(self, prefix: Prefix) -> Bool {

@@ -94,3 +94,10 @@ pub proof fn leading_zeros_add_nothing(digits: [u8], zeros: Int) {
 
   claim value_of_digits(digits[zeros..], 10) == value_of_digits(digits, 10)
 }
+
+pub proof fn trailing_zeros_multiply(digits: [u8], zeros: Int) {
+  require zeros >= 0
+
+  claim value_of_digits(digits + repeated_byte('0', zeros), 10)
+    == value_of_digits(digits, 10) * pow10(zeros)
+}

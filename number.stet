@@ -1,6 +1,7 @@
 // An exact decimal number that knows how many of its digits are significant.
 
 import u128 { U128 }
+import ./grammar { Numeral }
 import ./mantissa as mantissas { DigitCount, has_digits, max_digits }
 
 // The largest exponent that IEEE 488.2 lets an instrument send. Without some limit, a few bytes of
@@ -45,6 +46,11 @@ pub fn Number.of(is_negative: Bool, significant: [u8], exponent: Int) -> Number?
   if exponent < -max_power - (digits - 1) or exponent > highest { return none }
   if exponent == highest and mantissas.power_of_ten(digits - 1).less(mantissa) { return none }
   Number { is_negative, mantissa, digits, exponent }
+}
+
+// What the number's text has to say, under a prefix that stands for 10^`power`.
+pub spec fn Number.numeral(self, power: Int) -> Numeral {
+  Numeral { is_negative: @is_negative, mantissa: @mantissa.value(), exponent: @exponent - power }
 }
 
 pub fn Number.is_zero(self) -> Bool { @mantissa == u128.zero }

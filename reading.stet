@@ -130,7 +130,12 @@ Reading is Shown {
 // Writes just the number, under the reading's own prefix and never with an exponent, as for a
 // column that's headed with the unit. The value is exact, but may end in zeros that aren't
 // significant: 4.70 kΩ that's rescaled to ohms is "4700".
-pub fn Reading.plain_number(self) -> Text { notation.plain(@number, @prefix) }
+pub fn Reading.plain_number(self) -> Text {
+  claim grammar.numeral(result) == @numeral().written_out()
+  claim not result.has('E') and not result.has('e')
+
+  notation.plain(@number, @prefix)
+}
 
 // Rounds half to even, to at most `digits` significant digits. A reading that has fewer is left as
 // it is, since added zeros would claim a precision that wasn't measured.
