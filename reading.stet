@@ -46,11 +46,7 @@ ParseError is Shown {
 pub fn parse(text: Str) -> Reading fails ParseError {
   // The text is a number and a known symbol, with nothing left over, and the result is what they
   // say.
-  claim if succeeds {
-    any size in 0..=text.size {
-      grammar.is_reading(text, size, result.numeral(), result.prefix(), result.unit())
-    }
-  }
+  claim if succeeds { result.is_written_as(text) }
 
   // Every such text is read, unless it's beyond the limits.
   claim every size in 0..=text.size {
@@ -85,6 +81,14 @@ pub fn parse(text: Str) -> Reading fails ParseError {
   exponent = written.scale() + prefix.power
   number = Number.of(written.is_negative, significant, exponent) else fail :out_of_range
   Reading { number, prefix, unit }
+}
+
+// Whether the whole of `text` says just this reading, with its sign, digits, value, prefix and
+// unit.
+spec fn Reading.is_written_as(self, text: Str) -> Bool {
+  any size in 0..=text.size {
+    grammar.is_reading(text, size, @numeral(), @prefix(), @unit())
+  }
 }
 
 // The reading's sign, digits and value, as a number that's written under its prefix.
@@ -123,7 +127,12 @@ Reading is Shown {
   // Writes the reading under its own prefix, in a form that `parse` reads back exactly. So 4.70 kΩ
   // that's rescaled to ohms is "4.70E3 Ω", since "4700 Ω" would have a fourth significant digit.
   fn text(self) -> Text {
-    "{notation.significant(@number, @prefix)} {@prefix.symbol}{@unit.symbol}"
+    claim @is_written_as(result)
+
+    number = notation.significant(@number, @prefix)
+    written = "{number} {@prefix.symbol}{@unit.symbol}"
+    proof scanning.parts_make_a_reading(written, number, @numeral(), @prefix, @unit)
+    written
   }
 }
 
@@ -173,6 +182,8 @@ pub fn Reading.normalize(self) -> Reading {
 // Writes the reading with an engineering prefix, rounded half to even to at most `digits`
 // significant digits. By default it keeps them all.
 pub fn Reading.format(self, digits: Precision = max_digits) -> Text {
+  claim @round(digits).normalize().is_written_as(result)
+
   // Rounding comes first, since it can carry a reading up to the next prefix.
   @round(digits).normalize().text()
 }

@@ -29,11 +29,26 @@ pub fn split_off_symbol(text: Str) -> (Str, Str) {
 fn trim(text: Str) -> Str {
   claim result == unicode.trim(text)
   claim if text.size > 0 and is_visible(text[0]) { text.starts_with(result) }
+  claim if starts_visibly(text) and ends_visibly(text) { result == text }
+  claim if text.starts_with(" ") and starts_visibly(text.bytes[1..]) and ends_visibly(text) {
+    result.bytes == text.bytes[1..]
+  }
 
   unicode.trim(text)
 }
 
 spec fn is_visible(byte: u8) -> Bool { '!' <= byte <= '~' }
+
+// Beyond ASCII, only µ and Ω are ever written.
+spec fn starts_visibly(text: [u8]) -> Bool {
+  (text.size > 0 and is_visible(text[0]))
+    or text.starts_with("\u{b5}")
+    or text.starts_with("\u{3a9}")
+}
+
+spec fn ends_visibly(text: [u8]) -> Bool {
+  (text.size > 0 and is_visible(text[text.size - 1])) or text.ends_with("\u{3a9}")
+}
 
 // If the text is a reading at all, it's cut where its number ends.
 pub proof fn cuts_after_numeral(text: Str) {
@@ -124,3 +139,41 @@ pub fn split_numeral(text: Str) -> Written? {
 }
 
 spec fn clamped(exponent: Int) -> Int { exponent.clamp(-(1 << 56), 1 << 56) }
+
+// A number, a space and a symbol make a reading.
+pub proof fn parts_make_a_reading(
+  text: Str,
+  digits: Str,
+  number: Numeral,
+  prefix: Prefix,
+  unit: Unit,
+) {
+  require grammar.numeral(digits) == number
+  require text.bytes == digits.bytes + " ".bytes + prefix.symbol.bytes + unit.symbol.bytes
+
+  claim grammar.is_reading(text, digits.size, number, prefix, unit)
+
+  symbol = prefix.symbol.bytes + unit.symbol.bytes
+  numeral_has_only_its_characters(digits)
+  written_symbol_is_known(prefix, unit)
+  prove starts_visibly(text) and ends_visibly(text)
+  prove trim(text) == text
+  prove text.is_boundary(digits.size)
+  rest = text[digits.size..]
+  prove rest.bytes == " ".bytes + symbol
+  prove rest.bytes[1..] == symbol
+  prove ends_visibly(rest)
+  prove trim(rest).bytes == symbol
+  prove text[..digits.size] == digits
+}
+
+proof fn written_symbol_is_known(prefix: Prefix, unit: Unit) {
+  symbol = prefix.symbol.bytes + unit.symbol.bytes
+  claim grammar.spells(symbol, prefix, unit) and starts_visibly(symbol) and ends_visibly(symbol)
+
+  prove grammar.spells_prefix(prefix.symbol, prefix) and grammar.spells_unit(unit.symbol, unit)
+  prove symbol[..prefix.symbol.size] == prefix.symbol.bytes
+    and symbol[prefix.symbol.size..] == unit.symbol.bytes
+  prove starts_visibly(unit.symbol) and ends_visibly(unit.symbol)
+  prove prefix.symbol.is_empty() or starts_visibly(prefix.symbol)
+}
