@@ -101,3 +101,11 @@ pub proof fn trailing_zeros_multiply(digits: [u8], zeros: Int) {
   claim value_of_digits(digits + repeated_byte('0', zeros), 10)
     == value_of_digits(digits, 10) * pow10(zeros)
 }
+
+pub proof fn is_written_with_its_digits(n: Int, count: Int) {
+  require n >= 0, count >= 1, has_digits(n, count)
+
+  claim decimal(n).size == count
+
+  if n >= 10 { is_written_with_its_digits(n / 10, count - 1) }
+}

@@ -1,0 +1,71 @@
+// The rules that take several calls to state. They see a reading only as its users do.
+
+import ./mantissa as mantissas
+import ./reading { Precision, Prefix, Reading }
+
+// Whether two readings have the same sign, significant digits, value and unit.
+spec fn is_same(a: Reading, b: Reading) -> Bool {
+  a.is_negative() == b.is_negative()
+    and a.mantissa() == b.mantissa()
+    and a.digits() == b.digits()
+    and a.exponent() == b.exponent()
+    and a.unit() == b.unit()
+}
+
+// A reading's text is never refused, and reads back as it was.
+pub proof fn text_reads_back(measured: Reading) {
+  claim reading.parse(measured.text()) == measured
+
+  mantissas.is_written_with_its_digits(measured.mantissa().value(), measured.digits())
+  if measured.text() returns text and reading.parse(text) returns back {
+    mantissas.is_written_with_its_digits(back.mantissa().value(), back.digits())
+    prove back.mantissa().value() == measured.mantissa().value()
+    prove back.mantissa() == measured.mantissa()
+    prove is_same(back, measured)
+  }
+}
+
+// Formatting a reading at its own precision changes nothing but the prefix, which is normalized.
+pub proof fn format_reads_back(measured: Reading) {
+  claim measured.format(measured.digits()) == measured.format()
+  claim is_same(reading.parse(measured.format()), measured)
+  claim reading.parse(measured.format()).prefix() == measured.normalize().prefix()
+
+  text_reads_back(measured.normalize())
+}
+
+// Formatting at any precision writes the rounded reading.
+pub proof fn format_shows_the_rounded_reading(measured: Reading, digits: Precision) {
+  claim is_same(reading.parse(measured.format(digits)), measured.round(digits))
+
+  text_reads_back(measured.round(digits).normalize())
+}
+
+// Whoever reads a formatted reading sees no more digits than were asked for or measured, and is
+// never misled by more than half a unit in the last place that's shown.
+pub proof fn format_never_misleads(measured: Reading, digits: Precision) {
+  claim reading.parse(measured.format(digits)) returns shown
+    and is_close(shown, measured)
+    and shown.digits() <= min(digits, measured.digits())
+
+  format_shows_the_rounded_reading(measured, digits)
+  dropped = max(measured.digits() - digits, 0)
+  carry = measured.round(digits).exponent() - measured.exponent() - dropped
+  pow10_of_sum(carry, dropped)
+}
+
+spec fn is_close(shown: Reading, exact: Reading) -> Bool {
+  last_place = pow10(shown.exponent() - exact.exponent())
+  error = shown.mantissa().value() * last_place - exact.mantissa().value()
+  shown.exponent() >= exact.exponent()
+    and 2 * error.abs() <= last_place
+    and shown.is_negative() == exact.is_negative()
+    and shown.unit() == exact.unit()
+}
+
+// A reading that's sent under any other prefix arrives with the same digits and value.
+pub proof fn rescaled_text_reads_back(measured: Reading, prefix: Prefix) {
+  claim is_same(reading.parse(measured.rescale(prefix).text()), measured)
+
+  text_reads_back(measured.rescale(prefix))
+}
