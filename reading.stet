@@ -168,11 +168,17 @@ pub fn Reading.normalize(self) -> Reading {
   // Within the prefixes' reach, it has at most three digits before the point, and they're all
   // significant. It's below 1 only if the next prefix down would need a zero added.
   spec leading = @exponent() + @digits() - 1
-  claim if @mantissa() != u128.zero and -30 <= leading < 30 {
+  claim if @mantissa() != u128.zero and -30 <= leading < 33 and @exponent() <= 30 {
     @exponent() <= result.prefix.power
       and leading < result.prefix.power + 3
       and (leading >= result.prefix.power or @exponent() > result.prefix.power - 3)
   }
+
+  claim if @mantissa() != u128.zero and (leading < -33 or leading >= 33 or @exponent() > 30) {
+    result.prefix == :base
+  }
+
+  claim if @mantissa() == u128.zero and @prefix.power % 3 == 0 { result.prefix == @prefix }
 
   // A zero has no size to choose a prefix by, and "0.000 V" shouldn't turn into "0 mV".
   if @number.is_zero() and @prefix.is_engineering() { return self }
