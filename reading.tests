@@ -41,6 +41,11 @@ test "a unit is never guessed" {
   expect parse("4 {symbol}") fails :unknown_unit(symbol)
 }
 
+test "nothing after the unit is dropped" {
+  symbol = each("V,junk", "V,", "V, 5.1 V", "V;", "V\n5.1 V", "V/m", "V2", "V\u{0}")
+  expect parse("4.7 {symbol}") fails :unknown_unit(symbol)
+}
+
 test "38 digits are kept exactly, and more are refused" {
   nines = "9".repeat(38)
   expect parts("{nines} V") == ("{nines}E0", 38, :base, :volt)

@@ -7,10 +7,26 @@ import ../reading { Prefix, Reading, Unit }
 pub type Digit = zero | five | nine | other(Below10)
 pub type Below10 = Int where 0 <= it <= 9
 
+pub fn Digit.value(self) -> Int {
+  match self {
+    :zero => 0
+    :five => 5
+    :nine => 9
+    :other(n) => n
+  }
+}
+
 // Most exponents are near the prefixes, and a few are far beyond them.
 pub type Exponent = near(Near) | far(Far)
 pub type Near = Int where -70 <= it <= 40
 pub type Far = Int where -31_900 <= it <= 31_900
+
+pub fn Exponent.power(self) -> Int {
+  match self {
+    :near(n) => n
+    :far(n) => n
+  }
+}
 
 pub data Sample {
   is_negative: Bool,
@@ -22,24 +38,13 @@ pub data Sample {
 
 // The significant digits, of which zero has none.
 pub fn Sample.digits(self) -> List<Int> {
-  var digits = @drawn.map(digit => match digit {
-    :zero => 0
-    :five => 5
-    :nine => 9
-    :other(n) => Int(n)
-  })
-
+  var digits = @drawn.map(digit => digit.value())
   while digits.first() == 0 { _ = digits.remove(0) }
   digits
 }
 
 // The power of ten that the last digit stands for.
-pub fn Sample.exponent(self) -> Int {
-  match @scale {
-    :near(n) => n
-    :far(n) => n
-  }
-}
+pub fn Sample.exponent(self) -> Int { @scale.power() }
 
 pub fn Sample.sign(self) -> Str {
   if @is_negative { "-" } else { "" }
