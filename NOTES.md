@@ -24,4 +24,4 @@
 - Beyond the prefixes, `format` writes an exponent and the unit alone, as in "1.000E33 g".
 - `text` uses an exponent if the significant digits stop short of the ones place, or start more than 30 places after the point.
 - Units are never converted, so joules don't compare with watt-hours.
-- A reading that's too small for a float converts to 0.
+- A reading that's too small for a float converts to 0. It keeps its sign, as a zero does, so "-0.0 V" becomes -0.0.

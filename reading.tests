@@ -199,6 +199,20 @@ test "a reading converts to the nearest float" {
   expect as_float("1E-32000 V") == 0.0
 }
 
+// `==` can't tell 0.0 from -0.0, so this looks at the bits.
+test "a zero, or a reading that's too small for a float, keeps its sign" {
+  size = each("0", "0.0", "0E9", "0E-32000", "2E-324", "1E-32000")
+  expect as_float("{size} V").bits() == 0
+  expect as_float("-{size} V").bits() == 1 << 63
+}
+
+test "the ends of a float's range are rounded to the nearest too" {
+  expect as_float("2.4703282292062327E-324 V").bits() == 0
+  expect as_float("2.4703282292062328E-324 V").bits() == 1
+  expect as_float("1.7976931348623158E308 V") == F64.max_value()
+  expect as_float("1.7976931348623159E308 V") fails TooLargeForFloat {}
+}
+
 test "a float can be in a prefix of the caller's choice" {
   expect to_float_lossy(parse("-1.25E-3 A"), :milli) == -1.25
   expect to_float_lossy(parse("1E309 V"), :kilo) == 1e306

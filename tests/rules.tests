@@ -1,6 +1,6 @@
 // The rules in NOTES.md, tried on generated readings.
 
-import ../reading { Prefix, Reading }
+import ../reading { Prefix, Reading, TooLargeForFloat }
 import ./model { Sample, contents, digits_shown, joined, value_shown }
 
 test "a reading holds just what was written" (sample: Sample) {
@@ -73,6 +73,19 @@ test "small readings compare as whole numbers of millivolts do" {
   for (left, a) in readings {
     for (right, b) in readings {
       expect left.compare(right) == if a < b { :less } else if a > b { :greater } else { :equal }
+    }
+  }
+}
+
+// std's `to_float` is proved to give the nearest float, so this checks what the package hands to
+// it.
+test "under every prefix, the float is the nearest to the exact value" (sample: Sample) {
+  for prefix in Prefix.all {
+    exact = "{sample.sign()}0{joined(sample.digits())}E{sample.exponent() - prefix.power}"
+    if exact.to_float() is some(nearest) {
+      expect reading.to_float_lossy(sample.parse(), prefix).bits() == nearest.bits()
+    } else {
+      expect reading.to_float_lossy(sample.parse(), prefix) fails TooLargeForFloat {}
     }
   }
 }
