@@ -16,7 +16,6 @@ pub fn significant(number: Number, prefix: Prefix) -> Text {
   }
 
   proof fixed_point_reads_back(number, number.digits - 1, "E".bytes + signed_decimal(leading))
-  proof int_reads_back(leading, 0)
   "{with_point(number, number.digits - 1)}E{leading}"
 }
 
@@ -40,13 +39,8 @@ fn with_point(number: Number, places: Size) -> Text {
 
   sign = if number.is_negative { "-" } else { "" }
   var digits = "{number.mantissa}".pad_start(places + 1, '0')
-  spec padded = zero_padded(number.mantissa.value(), places + 1)
   proof each_digit_is_a_character(decimal(number.mantissa.value()))
-  prove digits.bytes == padded
   if places > 0 { digits.insert(digits.size - places, ".") }
-  prove if places > 0 {
-    digits.bytes == padded[..padded.size - places] + ".".bytes + padded[padded.size - places..]
-  }
 
   "{sign}{digits}"
 }
@@ -87,10 +81,7 @@ proof fn joined_reads_back(is_negative: Bool, whole: [u8], fraction: [u8], tail:
   after_point = if fraction.is_empty() { point } else { point + 1 }
   end = after_point + fraction.size
   prove text[start..point] == whole and text[after_point..end] == fraction and text[end..] == tail
-  prove grammar.whole_start(text) == start
   prove grammar.whole_end(text) == point
-  prove grammar.fraction_start(text) == after_point
-  prove grammar.fraction_end(text) == end
 }
 
 proof fn fixed_point_reads_back(number: Number, places: Int, tail: [u8]) {
@@ -108,7 +99,6 @@ proof fn fixed_point_reads_back(number: Number, places: Int, tail: [u8]) {
   whole = digits[..digits.size - places]
   fraction = digits[digits.size - places..]
   int_reads_back(number.mantissa.value(), places + 1)
-  prove whole + fraction == digits
   if grammar.exponent_of(tail) is not none {
     joined_reads_back(number.is_negative, whole, fraction, tail)
   }
@@ -125,8 +115,9 @@ proof fn zeros_multiply(number: Number, zeros: Int) {
 
   digits = decimal(number.mantissa.value())
   whole = digits + repeated_byte('0', zeros)
-  decimal_back(number.mantissa.value())
   mantissas.trailing_zeros_multiply(digits, zeros)
+
+  // The added zeros are just more digits before the point.
   joined_reads_back(number.is_negative, whole, [], [])
   prove fixed_point(number, 0) + repeated_byte('0', zeros)
     == joined(number.is_negative, whole, []) + []

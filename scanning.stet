@@ -125,7 +125,6 @@ pub fn split_numeral(text: Str) -> Written? {
   spec exponent = grammar.exponent_of(text.bytes[end..])
   prove if parts is some(written) { written.whole.bytes == whole }
   prove if parts is some(written) { written.fraction.bytes == fraction }
-  prove if parts is some(written) and end == text.size { written.exponent == 0 }
   prove if parts is some(written) and end < text.size {
     parsed_int(text.bytes[end + 1..]) is some(power) and written.exponent == clamped(power)
   }
@@ -154,26 +153,17 @@ pub proof fn parts_make_a_reading(
   claim grammar.is_reading(text, digits.size, number, prefix, unit)
 
   symbol = prefix.symbol.bytes + unit.symbol.bytes
-  numeral_has_only_its_characters(digits)
   written_symbol_is_known(prefix, unit)
   prove starts_visibly(text) and ends_visibly(text)
   prove trim(text) == text
-  prove text.is_boundary(digits.size)
   rest = text[digits.size..]
-  prove rest.bytes == " ".bytes + symbol
-  prove rest.bytes[1..] == symbol
-  prove ends_visibly(rest)
   prove trim(rest).bytes == symbol
-  prove text[..digits.size] == digits
 }
 
 proof fn written_symbol_is_known(prefix: Prefix, unit: Unit) {
   symbol = prefix.symbol.bytes + unit.symbol.bytes
   claim grammar.spells(symbol, prefix, unit) and starts_visibly(symbol) and ends_visibly(symbol)
 
-  prove grammar.spells_prefix(prefix.symbol, prefix) and grammar.spells_unit(unit.symbol, unit)
   prove symbol[..prefix.symbol.size] == prefix.symbol.bytes
     and symbol[prefix.symbol.size..] == unit.symbol.bytes
-  prove starts_visibly(unit.symbol) and ends_visibly(unit.symbol)
-  prove prefix.symbol.is_empty() or starts_visibly(prefix.symbol)
 }
