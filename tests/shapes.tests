@@ -29,9 +29,10 @@ data WrittenExponent { is_capital: Bool, has_plus: Bool, zeros: Zeros, value: Ex
 data Shape {
   before: Space,
   sign: Sign,
-  zeros: Zeros,
+  leading_zeros: Zeros,
   whole: Digits,
   fraction: Digits?,
+  trailing_zeros: Zeros,
   exponent: WrittenExponent?,
   between: Space,
   prefix: Prefix,
@@ -42,9 +43,11 @@ data Shape {
 
 fn typed(digits: [Digit]) -> Text { joined(digits.map(digit => digit.value())) }
 
-fn Shape.whole_text(self) -> Text { "0".repeat(@zeros) + typed(@whole) }
+fn Shape.whole_text(self) -> Text { "0".repeat(@leading_zeros) + typed(@whole) }
 
-fn Shape.fraction_text(self) -> Text { typed(@fraction else []) }
+fn Shape.fraction_text(self) -> Text {
+  if @fraction is some(digits) { typed(digits) + "0".repeat(@trailing_zeros) } else { "" }
+}
 
 fn WrittenExponent.text(self) -> Text {
   letter = if @is_capital { "E" } else { "e" }
