@@ -21,7 +21,7 @@
 - Only a point marks the decimals, and digits can't be grouped. "1,5 V" and "4 700 Ω" are refused.
 - Both of Unicode's characters for Ω, and both for µ, are read. U+03A9 and U+00B5 are the ones written, and a space goes between the number and its symbol.
 - c, d, da and h are read, and can be rescaled to, but `format` never chooses them.
-- Beyond the prefixes, `format` writes an exponent and the unit alone, as in "1.000E33 g".
+- Beyond the prefixes, `format` writes an exponent and the unit alone, as in "1.000E33 g". So does 1E31 g, since "10 Qg" would add a zero. But 5E-31 g is "0.5 qg", by the rule that gives "0.47 MΩ".
 - `text` uses an exponent if the significant digits stop short of the ones place, or start more than 30 places after the point.
 - Units are never converted, so joules don't compare with watt-hours.
 - A reading that's too small for a float converts to 0. It keeps its sign, as a zero does, so "-0.0 V" becomes -0.0.
