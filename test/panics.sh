@@ -14,18 +14,38 @@ mkdir src
 write_main() {
   cat > src/main.stet <<END
 $1
-import lab/reading
+import lab/reading { Precision, Prefix }
+
+fn use_everything(left: Str, right: Str, digits: Precision, prefix: Prefix) {
+  $2
+  a = reading.parse(left)
+  b = reading.parse(right)
+  Console.print("{a.unit()} {a.prefix()} {a.digits()}")
+  Console.print("{a.is_negative()} {a.mantissa()} {a.exponent()}")
+  Console.print("{a.rescale(prefix).text()} {a.rescale(prefix).plain_number()}")
+  Console.print("{a.round(digits)} {a.normalize()} {a.format()} {a.format(digits)}")
+  Console.print("{a.compare(b)} {reading.to_float_lossy(a, prefix)}")
+}
 
 fn main() {
-  $2
-  order = reading.parse("4.70kΩ").compare(reading.parse("4700 ohm"))
-  Console.print("{order}")
+  [left, right] = Env.args() else return
+  use_everything("{left}", "{right}", 3, :kilo) catch e { Console.print("{e}") }
 }
 END
 }
 
 head -n 1 "$package/package.stet" > package.stet
 write_main "" ""
+
+# A call that's added to the package has to be added above too.
+for name in $(sed -nE 's/^pub (restricted )?fn (Reading\.)?([a-z_]+).*/\3/p' "$package/reading.stet")
+do
+  if ! grep -q "\.$name(" src/main.stet; then
+    echo "this test doesn't call $name"
+    exit 1
+  fi
+done
+
 stet add "$package" lab/reading
 
 status=0
