@@ -13,7 +13,8 @@ pub spec fn has_digits(n: Int, count: Int) -> Bool {
 }
 
 pub fn from_digits(digits: [u8]) -> U128 {
-  proved require digits.size <= max_digits, digits.all(digit => digit.is_digit())
+  // With a call of `is_digit` in a `proved require`, an importer can't prove `must not panic`.
+  proved require digits.size <= max_digits, digits.all(digit => '0' <= digit <= '9')
 
   claim result.value() == value_of_digits(digits, 10)
   claim result.value() < pow10(digits.size)
@@ -54,6 +55,9 @@ pub fn widen(mantissa: U128, digits: DigitCount, width: DigitCount) -> U128 {
 
   proof pow10_of_sum(digits, width - digits)
   proof fits(width)
+
+  // The package is proved without this step, but an importer's `claim never panics` needs it.
+  prove mantissa.value() * pow10(width - digits) < pow10(width)
   mantissa.checked_mul(power_of_ten(width - digits)) else never
 }
 

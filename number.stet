@@ -28,7 +28,7 @@ spec fn is_in_range(mantissa: Int, digits: Int, exponent: Int) -> Bool {
 // Makes a number from its significant digits, of which zero has none. Returns none if it's out of
 // range.
 pub fn Number.of(is_negative: Bool, significant: [u8], exponent: Int) -> Number? {
-  proved require significant.size <= max_digits, significant.all(digit => digit.is_digit())
+  proved require significant.size <= max_digits, significant.all(digit => '0' <= digit <= '9')
   proved require significant.is_empty() or significant[0] != '0'
 
   spec value = value_of_digits(significant, 10)
