@@ -1,5 +1,5 @@
 #!/bin/sh
-# Adds the package to a program that bans the float conversion, as README.md says to. The program
+# Adds the package to a program that bans the float conversion in a block of its own. The program
 # has to build and run with the exact calls, and stop building once it converts.
 set -e
 
