@@ -64,6 +64,40 @@ pub spec fn spells_prefix(text: [u8], prefix: Prefix) -> Bool {
   }
 }
 
+// The power of ten that the SI gives each prefix.
+spec fn si_power(prefix: Prefix) -> Int {
+  match prefix {
+    :quecto => -30
+    :ronto => -27
+    :yocto => -24
+    :zepto => -21
+    :atto => -18
+    :femto => -15
+    :pico => -12
+    :nano => -9
+    :micro => -6
+    :milli => -3
+    :centi => -2
+    :deci => -1
+    :base => 0
+    :deca => 1
+    :hecto => 2
+    :kilo => 3
+    :mega => 6
+    :giga => 9
+    :tera => 12
+    :peta => 15
+    :exa => 18
+    :zetta => 21
+    :yotta => 24
+    :ronna => 27
+    :quetta => 30
+  }
+}
+
+// The other claims take a prefix's power from units.stet, which is safe because of this.
+pub proof fn has_its_si_power(prefix: Prefix) { claim prefix.power == si_power(prefix) }
+
 // Whether the whole of `symbol` is this prefix followed by this unit.
 pub spec fn spells(symbol: [u8], prefix: Prefix, unit: Unit) -> Bool {
   any at in 0..=symbol.size {
