@@ -165,20 +165,21 @@ pub fn Reading.round(self, digits: Precision) -> Reading {
 pub fn Reading.normalize(self) -> Reading {
   claim result.number == @number and result.unit == @unit and result.prefix.power % 3 == 0
 
+  // A zero keeps an engineering prefix. Under any other, it's sized by its last place.
+  spec keeps_prefix = @mantissa() == u128.zero and @prefix.power % 3 == 0
+  claim if keeps_prefix { result.prefix == @prefix }
+
   // Within the prefixes' reach, it has at most three digits before the point, and they're all
   // significant. It's below 1 only if the next prefix down would need a zero added.
   spec leading = @exponent() + @digits() - 1
-  claim if @mantissa() != u128.zero and -30 <= leading < 33 and @exponent() <= 30 {
+  spec is_in_reach = (leading >= -30 or @exponent() > -33) and leading < 33 and @exponent() <= 30
+  claim if not keeps_prefix and is_in_reach {
     @exponent() <= result.prefix.power
       and leading < result.prefix.power + 3
       and (leading >= result.prefix.power or @exponent() > result.prefix.power - 3)
   }
 
-  claim if @mantissa() != u128.zero and (leading < -33 or leading >= 33 or @exponent() > 30) {
-    result.prefix == :base
-  }
-
-  claim if @mantissa() == u128.zero and @prefix.power % 3 == 0 { result.prefix == @prefix }
+  claim if not keeps_prefix and not is_in_reach { result.prefix == :base }
 
   // A zero has no size to choose a prefix by, and "0.000 V" shouldn't turn into "0 mV".
   if @number.is_zero() and @prefix.is_engineering() { return self }

@@ -155,6 +155,8 @@ test "beyond the prefixes, an exponent is used" {
   expect formatted("0.999 qg") == "9.99E-31 g"
   expect formatted("1E31 g") == "1E31 g"   // "10 Qg" would have a second digit.
   expect formatted("5E-31 g") == "0.5 qg"  // As in 0.47 MΩ, this is the next prefix up.
+  expect formatted("1E-32 g") == "0.01 qg"
+  expect formatted("1E-33 g") == "1E-33 g"
 }
 
 test "the prefix is chosen after rounding" {
