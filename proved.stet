@@ -69,3 +69,12 @@ pub proof fn rescaled_text_reads_back(measured: Reading, prefix: Prefix) {
 
   text_reads_back(measured.rescale(prefix))
 }
+
+// From 1E-30 up to 1E30, a formatted reading never has an exponent. It's a plain number, a space
+// and the symbol of its normalized prefix and its unit.
+pub proof fn format_needs_no_exponent(measured: Reading, digits: Precision) {
+  spec shown = measured.round(digits).normalize()
+  claim if shown.mantissa().value() > 0 and -30 <= shown.exponent() + shown.digits() - 1 < 30 {
+    measured.format(digits) == "{shown.plain_number()} {shown.prefix().symbol}{shown.unit().symbol}"
+  }
+}
