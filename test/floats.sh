@@ -10,16 +10,23 @@ other_floats() {
     grep -E '\bB?F(16|32|64)\b|float|f32|\b[0-9][0-9_]*(\.[0-9]|[eE][-+]?[0-9])' || true
 }
 
-# The search has to find what it's looking for.
+# Another library could hand over a float that's never named here, as `math.pi` is. None of these
+# three does, so look for that before adding a fourth.
+other_libraries() {
+  grep -E '^import ' "$@" | grep -Ev '^import (\./|(decimal|u128|unicode)( |$))' || true
+}
+
+# The searches have to find what they're looking for.
 for line in 'pub fn Reading.approximate(self) -> F64 {' 'n = text.to_float()' 'half = 0.5'; do
   test -n "$(echo "$line" | other_floats)"
 done
+test -n "$(echo 'import math { pi }' | other_libraries)"
 
 status=0
 for file in $(find . -name '*.stet' ! -path './demo/*' ! -path './tmp/*' ! -path './out/*'); do
-  found=$(other_floats "$file")
+  found=$(other_floats "$file"; other_libraries "$file")
   if [ -n "$found" ]; then
-    printf '%s uses a float outside to_float_lossy:\n%s\n' "$file" "$found"
+    printf '%s may use a float outside to_float_lossy:\n%s\n' "$file" "$found"
     status=1
   fi
 done
