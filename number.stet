@@ -4,8 +4,8 @@ import u128 { U128 }
 import ./grammar { Numeral }
 import ./mantissa as mantissas { DigitCount, has_digits, max_digits }
 
-// The largest exponent that IEEE 488.2 lets an instrument send. Without some limit, a few bytes of
-// input could stand for a number that takes gigabytes to write out.
+// This limit is our own. Without one, a few bytes of input could stand for a number that takes
+// gigabytes to write out.
 pub const max_power = 32_000
 
 // The value is mantissa × 10^exponent, so 4.70 is 470 and -2. Trailing zeros stay in the mantissa,
