@@ -7,6 +7,10 @@ pub const max_digits = 38
 
 pub type DigitCount = Int where 1 <= it <= max_digits
 
+// A mantissa with its sign, which is 38 nines at most. An i128 holds that with room for a carry.
+pub const max_count: i128 = 99_999_999_999_999_999_999_999_999_999_999_999_999
+pub type Count = i128 where -max_count <= it <= max_count
+
 // Whether `n` is written with just this many digits. Zero has one.
 pub spec fn has_digits(n: Int, count: Int) -> Bool {
   n < pow10(count) and (count == 1 or n >= pow10(count - 1))
@@ -29,6 +33,16 @@ pub fn from_digits(digits: [u8]) -> U128 {
   }
 
   mantissa
+}
+
+pub fn count_digits(count: Count) -> DigitCount {
+  var digits = 1, bound: i128 = 10
+  while bound <= count.abs() {
+    digits += 1
+    bound *= 10
+  }
+
+  digits
 }
 
 pub fn power_of_ten(power: Int) -> U128 {

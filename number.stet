@@ -2,7 +2,7 @@
 
 import u128 { U128 }
 import ./grammar { Numeral }
-import ./mantissa as mantissas { DigitCount, has_digits, max_digits }
+import ./mantissa as mantissas { Count, DigitCount, has_digits, max_digits }
 
 // This limit is our own. Without one, a few bytes of input could stand for a number that takes
 // gigabytes to write out.
@@ -40,8 +40,18 @@ pub fn Number.of(is_negative: Bool, significant: [u8], exponent: Int) -> Number?
       and number.exponent == exponent
   }
 
-  mantissa = mantissas.from_digits(significant)
-  digits = max(significant.size, 1)
+  if_in_range(is_negative, mantissas.from_digits(significant), max(significant.size, 1), exponent)
+}
+
+// Makes the number count × 10^exponent, which has no minus sign if it's zero. Returns none if it's
+// out of range.
+pub fn Number.of_count(count: Count, exponent: Int) -> Number? {
+  if_in_range(count < 0, u128.wrap(count.abs()), mantissas.count_digits(count), exponent)
+}
+
+fn if_in_range(is_negative: Bool, mantissa: U128, digits: DigitCount, exponent: Int) -> Number? {
+  proved require has_digits(mantissa.value(), digits)
+
   highest = max_power - (digits - 1)
   if exponent < -max_power - (digits - 1) or exponent > highest { return none }
   if exponent == highest and mantissas.power_of_ten(digits - 1).less(mantissa) { return none }
@@ -54,6 +64,12 @@ pub spec fn Number.numeral(self, power: Int) -> Numeral {
 }
 
 pub fn Number.is_zero(self) -> Bool { @mantissa == u128.zero }
+
+// The mantissa with its sign.
+pub fn Number.count(self) -> Count {
+  size = @mantissa.wrap_to_i128()
+  if @is_negative { -size } else { size }
+}
 
 // The power of ten that the first digit stands for.
 pub fn Number.leading_power(self) -> Int { @exponent + @digits - 1 }

@@ -10,6 +10,7 @@ import ./mantissa as mantissas { max_digits }
 import ./notation
 import ./number as numbers { Number, max_power }
 import ./scanning
+import ./sum { Sum }
 import ./units
 
 pub type Unit = units.Unit
@@ -216,6 +217,29 @@ pub fn Reading.compare(self, other: Reading) -> Order fails DifferentUnits {
   if @unit != other.unit { fail DifferentUnits { left: @unit, right: other.unit } }
   if @number.is_below(other.number) { return :less }
   if other.number.is_below(@number) { :greater } else { :equal }
+}
+
+// An exact result that no reading can hold. It's never rounded to fit.
+pub data DoesNotFit {}
+
+DoesNotFit is Shown {
+  fn text(self) -> Text {
+    "the exact result needs more than {max_digits} significant digits, or isn't between "
+      + "1E-{max_power} and 1E{max_power} in size"
+  }
+}
+
+// Subtracts exactly. The result has this reading's prefix, ends at the finer of the two last
+// places, and has no minus sign if it's zero.
+pub fn Reading.subtract(self, other: Reading) -> Reading fails DifferentUnits | DoesNotFit {
+  if @unit != other.unit { fail DifferentUnits { left: @unit, right: other.unit } }
+
+  place = min(@exponent(), other.exponent())
+  var difference = Sum.new(place)
+  difference.add(@number.count(), @exponent())
+  difference.add(-other.number.count(), other.exponent())
+  number = difference.to_number(place) else fail DoesNotFit {}
+  Reading { ..self, number }
 }
 
 pub data TooLargeForFloat {}

@@ -188,6 +188,45 @@ test "readings in different units don't compare, even if they're zero" {
     == "a reading in V can't be compared with one in Ω"
 }
 
+fn difference(left: Str, right: Str) -> Text { parse(left).subtract(parse(right)).text() }
+
+test difference {
+  "4747.0001 Ω", "4.70 kΩ"       => "47.0001 Ω"
+  "4.70 kΩ", "4747.0001 Ω"       => "-0.0470001 kΩ"
+  "9.99988 V", "10 V"            => "-0.00012 V"
+  "-1.5 A", "500 mA"             => "-2.000 A"
+  "-4.70 kΩ", "-4700 Ω"          => "0.000 kΩ"
+  "-0.0 V", "0 V"                => "0.0 V"
+  "5 V", "0.000 V"               => "5.000 V"
+  "0E32000 V", "1E-32000 V"      => "-1E-32000 V"
+  "1E37 V", "0.1 V"              => "{"9".repeat(37)}.9 V"
+  "1E38 V", "1 V"                => "{"9".repeat(38)} V"
+  "1E38 V", "{"9".repeat(38)} V" => "1 V"
+  "5E31999 V", "-5E31999 V"      => "1.0E32000 V"
+}
+
+test "an error is formatted as any reading is" {
+  expect parse("9.99988 V").subtract(parse("10 V")).format() == "-0.12 mV"
+}
+
+test "a difference that doesn't fit in a reading is refused" {
+  (left, right) = each(
+    ("1E37 V", "0.01 V"),
+    ("{"9".repeat(38)} V", "-1 V"),
+    ("-{"9".repeat(38)} V", "{"9".repeat(38)} V"),
+    ("1 V", "0E-38 V"),
+    ("1E32000 V", "-1E32000 V"),
+    ("1E32000 V", "1E-32000 V"),
+    ("1.1E-32000 V", "1E-32000 V"),
+    ("1.0E-32000 V", "1.0E-32000 V"),
+  )
+  expect difference(left, right) fails DoesNotFit {}
+}
+
+test "readings in different units can't be subtracted" {
+  expect difference("1 V", "1 A") fails DifferentUnits { left: :volt, right: :ampere }
+}
+
 fn as_float(text: Str) -> F64 { to_float_lossy(parse(text)) }
 
 test "a reading converts to the nearest float" {

@@ -24,7 +24,7 @@ fn use_everything(left: Str, right: Str, digits: Precision, prefix: Prefix) {
   Console.print("{a.is_negative()} {a.mantissa()} {a.exponent()}")
   Console.print("{a.rescale(prefix).text()} {a.rescale(prefix).plain_number()}")
   Console.print("{a.round(digits)} {a.normalize()} {a.format()} {a.format(digits)}")
-  Console.print("{a.compare(b)} {reading.to_float_lossy(a, prefix)}")
+  Console.print("{a.compare(b)} {a.subtract(b)} {reading.to_float_lossy(a, prefix)}")
 }
 
 fn main() {

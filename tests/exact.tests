@@ -1,0 +1,31 @@
+// A slow, plain model of exact arithmetic, on big integers, which the package doesn't use.
+
+import big { Integer }
+import ../reading { Reading }
+
+// The value is count × 10^exponent.
+pub data Exact { count: Integer, exponent: Int }
+
+fn power_of_ten(power: Int) -> Integer { Integer.from_int(10).pow(power) }
+
+pub fn Exact.of(measured: Reading) -> Exact {
+  size = Integer.parse_decimal("{measured.mantissa()}") else panic("a mantissa is a number")
+  count = if measured.is_negative() { size.neg() } else { size }
+  Exact { count, exponent: measured.exponent() }
+}
+
+pub fn Exact.plus(self, other: Exact) -> Exact {
+  exponent = min(@exponent, other.exponent)
+  left = @count.mul(power_of_ten(@exponent - exponent))
+  right = other.count.mul(power_of_ten(other.exponent - exponent))
+  Exact { count: left.add(right), exponent }
+}
+
+pub fn Exact.minus(self, other: Exact) -> Exact {
+  @plus(Exact { ..other, count: other.count.neg() })
+}
+
+// The reading in volts that has just these digits, or none if there's no such reading.
+pub fn Exact.in_volts(self) -> Reading? {
+  reading.parse("{@count}E{@exponent} V") catch _ { return none }
+}
