@@ -4,6 +4,7 @@ pub module
 
 must not panic
 
+import decimal { Written }
 import u128 { U128 }
 import ./grammar { Numeral }
 import ./mantissa as mantissas { max_digits }
@@ -73,6 +74,11 @@ pub fn parse(text: Str) -> Reading fails ParseError {
   if symbol.is_empty() { fail :missing_unit }
   (prefix, unit) = units.read_symbol(symbol) else fail :unknown_unit(symbol)
 
+  Reading { number: read_number(written, prefix), prefix, unit }
+}
+
+// The number that's written under a prefix, if it's within the limits on digits and size.
+internal fn read_number(written: Written, prefix: Prefix) -> Number fails ParseError {
   digits = written.digits()
   significant = digits.trim_start_chars("0").bytes
   proof mantissas.leading_zeros_add_nothing(digits, digits.size - significant.size)
@@ -80,8 +86,7 @@ pub fn parse(text: Str) -> Reading fails ParseError {
   if significant.size > max_digits { fail :too_many_digits }
 
   exponent = written.scale() + prefix.power
-  number = Number.of(written.is_negative, significant, exponent) else fail :out_of_range
-  Reading { number, prefix, unit }
+  Number.of(written.is_negative, significant, exponent) else fail :out_of_range
 }
 
 // Whether the whole of `text` says just this reading, with its sign, digits, value, prefix and

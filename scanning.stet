@@ -27,6 +27,21 @@ pub fn split_off_symbol(text: Str) -> (Str, Str) {
   (numeral, trim(trimmed[numeral.size..]))
 }
 
+// Cuts a part of a tolerance off before the next "+" or "±", or else at the end. A plus that's the
+// sign of the part's number or of its exponent doesn't count.
+pub fn split_at_plus(text: Str) -> (Str, Str) {
+  trimmed = unicode.trim(text)
+  for at, byte in trimmed.bytes {
+    if not trimmed.is_boundary(at) { continue }
+    is_sign = at == 0 or trimmed[at - 1] is 'e' | 'E'
+    if (byte == '+' and not is_sign) or trimmed[at..].starts_with("±") {
+      return (trimmed[..at], trimmed[at..])
+    }
+  }
+
+  (trimmed, "")
+}
+
 // This is `unicode.trim`, with the facts about it that the proofs need.
 fn trim(text: Str) -> Str {
   claim result == unicode.trim(text)

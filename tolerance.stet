@@ -1,0 +1,60 @@
+// Checks readings against a tolerance, such as "4.7 kΩ ± 1 %", exactly.
+
+pub module
+
+must not panic
+
+import unicode
+import ./allowance as allowances { Allowance }
+import ./reading { DifferentUnits, ParseError, Reading, Unit }
+import ./scanning
+
+pub type Tolerance { nominal: Reading, sides: Sides }
+
+// The allowances, in the form that they were written in.
+type Sides = both(Allowance) | apart(Allowance, Allowance)
+
+pub type AllowanceError = allowances.AllowanceError
+
+pub type FormError = bad_nominal(ParseError) | missing_allowance | missing_lower_allowance
+
+FormError is Shown {
+  fn text(self) -> Text {
+    match self {
+      :bad_nominal(problem) => "a tolerance has to start with its nominal reading: {problem}"
+      :missing_allowance => "a nominal needs allowances after it, such as ± 1 % or +2 % / -1 %"
+      :missing_lower_allowance => "an upper allowance needs a lower one after it, as in +2 % / -1 %"
+    }
+  }
+}
+
+// Reads a nominal and its allowances, as in "10 V ± (35 ppm + 50 µV)" or "100 µF +80 % / -20 %".
+pub fn parse(text: Str) -> Tolerance fails FormError | AllowanceError | DifferentUnits {
+  (front, rest) = scanning.split_at_plus(text)
+  nominal = reading.parse(front) catch e { fail FormError.bad_nominal(e) }
+  Tolerance { nominal, sides: parse_sides(rest, nominal.unit()) }
+}
+
+fn parse_sides(text: Str, unit: Unit) -> Sides fails FormError | AllowanceError | DifferentUnits {
+  if (text.strip_prefix("±") else text.strip_prefix("+/-")) is some(both) {
+    return :both(Allowance.parse(both, unit))
+  }
+
+  pair = text.strip_prefix("+") else fail FormError.missing_allowance
+  (upper, after_slash) = pair.cut('/')
+  lower =
+    unicode.trim(after_slash else "").strip_prefix("-") else fail FormError.missing_lower_allowance
+  :apart(Allowance.parse(upper, unit), Allowance.parse(lower, unit))
+}
+
+pub fn Tolerance.nominal(self) -> Reading { @nominal }
+
+Tolerance is Shown {
+  // Writes the tolerance in the form that it was read in, with each number's digits and prefix.
+  fn text(self) -> Text {
+    match @sides {
+      :both(allowance) => "{@nominal} ± {allowance}"
+      :apart(upper, lower) => "{@nominal} +{upper} / -{lower}"
+    }
+  }
+}
