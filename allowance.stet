@@ -5,6 +5,7 @@ import ./notation
 import ./number { Number }
 import ./reading { DifferentUnits, ParseError, Reading, Unit }
 import ./scanning
+import ./sum { Place, Sum }
 
 // A share is so many parts in 10^`places` of the nominal's size.
 table Ratio | symbol: Str | places: Int {
@@ -62,6 +63,37 @@ fn parse_term(text: Str, unit: Unit) -> Term fails AllowanceError | DifferentUni
   amount = reading.parse(text) catch e { fail AllowanceError.bad_term(e) }
   if amount.unit() != unit { fail DifferentUnits { left: amount.unit(), right: unit } }
   :fixed(amount)
+}
+
+pub table Side | sign: Int {
+  lower        | -1
+  upper        | 1
+}
+
+// The limit on one side of the nominal, which ends at the nominal's last place or as much further
+// as it needs to be exact. Returns none if it doesn't fit in a Number.
+pub fn Allowance.limit(self, nominal: Number, side: Side) -> Number? {
+  var lowest = nominal.exponent
+  for term in @terms { lowest = min(lowest, term.last_place(nominal)) }
+
+  var limit = Sum.new(lowest)
+  limit.add(nominal.count(), nominal.exponent)
+  for term in @terms {
+    place = term.last_place(nominal)
+    match term {
+      :fixed(amount) => limit.add(side.sign * amount.number.count(), place)
+      :share(parts, _) => limit.add_product(side.sign * parts.count(), nominal.count().abs(), place)
+    }
+  }
+
+  limit.to_number(nominal.exponent)
+}
+
+fn Term.last_place(self, nominal: Number) -> Place {
+  match self {
+    :fixed(amount) => amount.exponent()
+    :share(parts, ratio) => nominal.exponent + parts.exponent - ratio.places
+  }
 }
 
 Term is Shown {

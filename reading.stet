@@ -22,7 +22,7 @@ pub type Precision = Int where it >= 1
 
 // The number is always in the unit itself, and the prefix only says how to write it. The fields
 // are private so that callers can't use `==`, which would tell 4.70 kΩ from 4700 Ω.
-pub type Reading { number: Number, prefix: Prefix, unit: Unit }
+pub type Reading { internal readonly number: Number, prefix: Prefix, unit: Unit }
 
 pub type ParseError =
   | bad_number
@@ -128,6 +128,9 @@ pub fn Reading.rescale(self, prefix: Prefix) -> Reading {
 
   Reading { ..self, prefix }
 }
+
+// Another value, under the same prefix and in the same unit.
+internal fn Reading.with_number(self, number: Number) -> Reading { Reading { ..self, number } }
 
 Reading is Shown {
   // Writes the reading under its own prefix, in a form that `parse` reads back exactly. So 4.70 kΩ
@@ -243,8 +246,7 @@ pub fn Reading.subtract(self, other: Reading) -> Reading fails DifferentUnits | 
   var difference = Sum.new(place)
   difference.add(@number.count(), @exponent())
   difference.add(-other.number.count(), other.exponent())
-  number = difference.to_number(place) else fail DoesNotFit {}
-  Reading { ..self, number }
+  @with_number(difference.to_number(place) else fail DoesNotFit {})
 }
 
 pub data TooLargeForFloat {}

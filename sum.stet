@@ -32,6 +32,17 @@ pub fn Sum.add(edit self, count: Count, place: Place) {
   }
 }
 
+// Adds a × b × 10^`place`. The product may have 76 digits, so it's made from halves of 19.
+pub fn Sum.add_product(edit self, a: Count, b: Count, place: Place) {
+  require place >= @lowest
+
+  half: i128 = 10_000_000_000_000_000_000
+  @add((a % half) * (b % half), place)
+  @add((a % half) * (b / half), place + 19)
+  @add((a / half) * (b % half), place + 19)
+  @add((a / half) * (b / half), place + 38)
+}
+
 // Returns the sum, ending at 10^`place` or as much further down as it needs to be exact. Returns
 // none if that doesn't fit in a Number.
 pub fn Sum.to_number(self, place: Place) -> Number? {

@@ -5,14 +5,24 @@ pub module
 must not panic
 
 import unicode
-import ./allowance as allowances { Allowance }
-import ./reading { DifferentUnits, ParseError, Reading, Unit }
+import ./allowance as allowances { Allowance, Side }
+import ./reading { DifferentUnits, DoesNotFit, ParseError, Reading, Unit }
 import ./scanning
 
-pub type Tolerance { nominal: Reading, sides: Sides }
+pub type Tolerance { nominal: Reading, sides: Sides, limits: Limits }
+
+// Both have the nominal's prefix, and a zero has no minus sign.
+pub data Limits { lower: Reading, upper: Reading }
 
 // The allowances, in the form that they were written in.
 type Sides = both(Allowance) | apart(Allowance, Allowance)
+
+fn Sides.on(self, side: Side) -> read Allowance {
+  match self {
+    :both(allowance) => allowance
+    :apart(upper, lower) => if side == :upper { upper } else { lower }
+  }
+}
 
 pub type AllowanceError = allowances.AllowanceError
 
@@ -29,10 +39,17 @@ FormError is Shown {
 }
 
 // Reads a nominal and its allowances, as in "10 V ± (35 ppm + 50 µV)" or "100 µF +80 % / -20 %".
-pub fn parse(text: Str) -> Tolerance fails FormError | AllowanceError | DifferentUnits {
+pub fn parse(text: Str) -> Tolerance
+    fails FormError | AllowanceError | DifferentUnits | DoesNotFit {
   (front, rest) = scanning.split_at_plus(text)
   nominal = reading.parse(front) catch e { fail FormError.bad_nominal(e) }
-  Tolerance { nominal, sides: parse_sides(rest, nominal.unit()) }
+  sides = parse_sides(rest, nominal.unit())
+  limits = Limits { lower: limit(nominal, sides, :lower), upper: limit(nominal, sides, :upper) }
+  Tolerance { nominal, sides, limits }
+}
+
+fn limit(nominal: Reading, sides: Sides, side: Side) -> Reading fails DoesNotFit {
+  nominal.with_number(sides.on(side).limit(nominal.number, side) else fail DoesNotFit {})
 }
 
 fn parse_sides(text: Str, unit: Unit) -> Sides fails FormError | AllowanceError | DifferentUnits {
@@ -48,6 +65,17 @@ fn parse_sides(text: Str, unit: Unit) -> Sides fails FormError | AllowanceError 
 }
 
 pub fn Tolerance.nominal(self) -> Reading { @nominal }
+
+// The exact limits. Each ends at the nominal's last place, or as much further as it needs.
+pub fn Tolerance.limits(self) -> Limits { @limits }
+
+pub type Verdict = too_low | within | too_high
+
+// Judges a reading by its exact value. One that's on a limit is within.
+pub fn Tolerance.verdict(self, measured: Reading) -> Verdict fails DifferentUnits {
+  if measured.compare(@limits.lower) == :less { return :too_low }
+  if measured.compare(@limits.upper) == :greater { :too_high } else { :within }
+}
 
 Tolerance is Shown {
   // Writes the tolerance in the form that it was read in, with each number's digits and prefix.

@@ -91,3 +91,69 @@ test refusal {
   "5 V ± -1 %" => "a term can't have a sign"
   "5 V ± 1"    => "a term has to be a reading, or a number and a plain % or ppm: a reading needs a unit after its number"
 }
+
+fn Limits.texts(self) -> (Text, Text) { (@lower.text(), @upper.text()) }
+
+fn limits_of(text: Str) -> (Text, Text) { parse(text).limits().texts() }
+
+test limits_of {
+  "4.7kOhm+/-1%"              => ("4.653 kΩ", "4.747 kΩ")
+  "10 V±(35ppm+50uV)"         => ("9.9996 V", "10.0004 V")
+  "100uF+80%/-(20%)"          => ("80 µF", "180 µF")
+  "1.000 V ± 100.0 %"         => ("0.000 V", "2.000 V")
+  "-1.0 V ± 1 V"              => ("-2.0 V", "0.0 V")
+  "-12.0 V +1.3 % / -0.275 V" => ("-12.275 V", "-11.844 V")
+  "0 V ± (1 % + 4 mV)"        => ("-0.004 V", "0.004 V")
+  "-0.0 mV ± 0 V"             => ("0.0 mV", "0.0 mV")
+  "1 V ± 300 %"               => ("-2 V", "4 V")
+  "1E3 V +1 kV / -10 %"       => ("9E2 V", "2E3 V")
+  "1 V ± 1E-37 V"             => ("0.{"9".repeat(37)} V", "1.{"0".repeat(36)}1 V")
+}
+
+test "only the limits have to fit, and not the terms or their sum" {
+  expect limits_of("1 V ± (0E-32000 V + 0E32000 %)") == ("1 V", "1 V")
+  expect limits_of("0 V ± 1E32000 %") == ("0 V", "0 V")
+  expect limits_of("1E32000 V +0 V / -200 %") == ("-1E32000 V", "1E32000 V")
+  expect limits_of("1E-32000 V ± 1E3 %") == ("-9E-32000 V", "1.1E-31999 V")
+
+  // These carry or cancel over 76 places.
+  nines = "{"9".repeat(38)}E-38 V + {"9".repeat(38)}E-76 V"
+  expect limits_of("1 V ± ({nines} + 1E-76 V)") == ("0 V", "2 V")
+  expect limits_of("1 V +0 V / -({nines})") == ("1E-76 V", "1 V")
+
+  // This is 2^54 × 5^54, of which the digits are a 1 and 54 zeros.
+  expect limits_of("18014398509481984 V ± 55511151231257827021181583404541015625E-52 %")
+    == ("18014398509481983 V", "18014398509481985 V")
+}
+
+test "a tolerance is refused if either limit doesn't fit in a reading" {
+  text = each(
+    "1 V ± 1E-38 V",
+    "-1 V ± 1E-38 V",
+    "1E32000 V ± 1 %",
+    "1E32000 V +0 V / -1E-32000 V",
+    "1E-32000 V ± 1 %",
+    "1.0E-32000 V ± 100 %",
+    "1E-32000 V ± 1E-32000 ppm",
+    "1E32000 V ± 1E32000 %",
+    "{"9".repeat(38)} V ± 1 V",
+  )
+  expect parse(text) fails DoesNotFit {}
+}
+
+fn verdict_of(text: Str) -> Verdict { parse("4.7 kΩ ± 1 %").verdict(reading.parse(text)) }
+
+test verdict_of {
+  "4653 Ω"                  => :within
+  "4.7 kΩ"                  => :within
+  "+4.74700000E+03 ohm"     => :within
+  "4747.0001 Ω"             => :too_high
+  "1E32000 Ω"               => :too_high
+  "4.645 kOhm"              => :too_low
+  "4652.{"9".repeat(34)} Ω" => :too_low
+  "-4.7 kΩ"                 => :too_low
+}
+
+test "a reading in another unit gets no verdict" {
+  expect verdict_of("12.0 mF") fails DifferentUnits { left: :farad, right: :ohm }
+}

@@ -25,6 +25,24 @@ pub fn Exact.minus(self, other: Exact) -> Exact {
   @plus(Exact { ..other, count: other.count.neg() })
 }
 
+pub fn Exact.times(self, other: Exact) -> Exact {
+  Exact { count: @count.mul(other.count), exponent: @exponent + other.exponent }
+}
+
+pub fn Exact.is_below(self, other: Exact) -> Bool { @minus(other).count.sign() < 0 }
+
+// Drops the zeros at the end that are below 10^`place`.
+pub fn Exact.trimmed(self, place: Int) -> Exact {
+  var trimmed = self
+  while trimmed.exponent < place {
+    tenth = trimmed.count.div_rem_floor(power_of_ten(1)) else panic("ten isn't zero")
+    if not tenth.remainder.is_zero() { break }
+    trimmed = Exact { count: tenth.quotient, exponent: trimmed.exponent + 1 }
+  }
+
+  trimmed
+}
+
 // The reading in volts that has just these digits, or none if there's no such reading.
 pub fn Exact.in_volts(self) -> Reading? {
   reading.parse("{@count}E{@exponent} V") catch _ { return none }

@@ -1,13 +1,14 @@
 // Generated tolerances, tried against the words of README.md.
 
-import ../reading { Prefix, Reading }
+import ../reading { DoesNotFit, Prefix, Reading }
 import ../tolerance
-import ./model { Digit, Sample, joined }
+import ./exact { Exact }
+import ./model { Digit, Sample, contents, joined }
 
-type Digits = List<Digit> where it.size <= 24
+type Digits = List<Digit> where it.size <= 38
 
 // How far a term's last place is from the nominal's, or from the ones place for a share.
-type Gap = Int where -24 <= it <= 4
+type Gap = Int where -40 <= it <= 40
 
 type Kind = fixed(Prefix) | percent | ppm
 data Term { drawn: Digits, gap: Gap, kind: Kind }
@@ -60,7 +61,69 @@ fn Case.written(self) -> Text {
   "{nominal} +{written(@upper, nominal)} / -{written(lower, nominal)}"
 }
 
+fn Term.value(self, nominal: Reading) -> Exact {
+  number = Exact.of(reading.parse("{@digits()}e{@gap} V"))
+  size = Exact { ..Exact.of(nominal), count: Exact.of(nominal).count.abs() }
+  match @kind {
+    :fixed(_) => Exact.of(reading.parse(@typed(nominal)))
+    :percent => size.times(number).times(Exact.of(reading.parse("0.01 V")))
+    :ppm => size.times(number).times(Exact.of(reading.parse("0.000001 V")))
+  }
+}
+
+// The lower and the upper limit.
+fn Case.limits(self) -> (Exact, Exact) {
+  nominal = @nominal()
+  var lower = Exact.of(nominal), upper = Exact.of(nominal)
+  for term in @lower else @upper { lower = lower.minus(term.value(nominal)) }
+  for term in @upper { upper = upper.plus(term.value(nominal)) }
+  (lower.trimmed(nominal.exponent()), upper.trimmed(nominal.exponent()))
+}
+
+fn Case.fits(self) -> Bool {
+  (lower, upper) = @limits()
+  lower.in_volts() is not none and upper.in_volts() is not none
+}
+
 test "a tolerance is written as it was read, and reads back the same" (case: Case) {
-  expect tolerance.parse(case.typed()).text() == case.written()
-  expect tolerance.parse(case.written()).text() == case.written()
+  if case.fits() {
+    expect tolerance.parse(case.typed()).text() == case.written()
+    expect tolerance.parse(case.written()).text() == case.written()
+  } else {
+    expect tolerance.parse(case.typed()) fails DoesNotFit {}
+    expect tolerance.parse(case.written()) fails DoesNotFit {}
+  }
+}
+
+test "the limits are the model's, under the nominal's prefix" (case: Case) {
+  if not case.fits() { return }
+  limits = tolerance.parse(case.typed()).limits()
+  (lower, upper) = case.limits()
+  for (limit, expected) in [(limits.lower, lower), (limits.upper, upper)] {
+    expect contents(limit) == expected.in_volts().map(volts => contents(volts))
+    expect limit.prefix() == case.sample.prefix
+  }
+}
+
+// The readings that are on a limit, or one unit of some place away from it.
+fn near(limit: Exact) -> List<Reading> {
+  var readings = List<Reading>()
+  for place in limit.exponent - 3..=limit.exponent + 3 {
+    for step in ["-1", "0", "1"] {
+      nudge = Exact.of(reading.parse("{step}E{place} V"))
+      if limit.plus(nudge).in_volts() is some(measured) { readings.push(measured) }
+    }
+  }
+
+  readings
+}
+
+test "a reading is within just when it's from one limit to the other" (case: Case) {
+  if not case.fits() { return }
+  parsed = tolerance.parse(case.typed())
+  (lower, upper) = case.limits()
+  for measured in near(lower) + near(upper) + [case.nominal()] {
+    expect (parsed.verdict(measured) == :too_low) == Exact.of(measured).is_below(lower)
+    expect (parsed.verdict(measured) == :too_high) == upper.is_below(Exact.of(measured))
+  }
 }
