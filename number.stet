@@ -113,6 +113,35 @@ proof fn rounding_keeps_size(rounded: Int, exact: Int, kept: Int, dropped: Int) 
   pow10_of_sum(kept, dropped)
 }
 
+// Whether the value is 1, 10, 0.1 or the like, with any number of zeros after its 1.
+pub fn Number.is_power_of_ten(self) -> Bool {
+  not @is_negative and @mantissa == mantissas.power_of_ten(@digits - 1)
+}
+
+pub type Direction = up | down
+
+// Returns the nearest multiple of 10^`place` in one direction, ending at just that place, with
+// zeros added if need be. Returns none if that doesn't fit.
+pub fn Number.round_to_place(self, place: Int, direction: Direction) -> Number? {
+  require -max_power <= place <= max_power
+
+  if @is_zero() { return Number.of_count(0, place) }
+
+  if place <= @exponent {
+    width = try DigitCount.of(@digits + @exponent - place)
+    return if_in_range(@is_negative, mantissas.widen(@mantissa, @digits, width), width, place)
+  }
+
+  // A step of 10^38 is longer than any mantissa, so a longer one would give the same answer.
+  step = mantissas.power_of_ten(min(place - @exponent, max_digits)).wrap_to_i128()
+  steps = match direction {
+    :down => @count().floor_div(step)
+    :up => -(-@count()).floor_div(step)
+  }
+
+  Number.of_count(steps, place)
+}
+
 // The exact value, as a count of 10^`exponent`, for an exponent that's no higher than its own.
 pub spec fn Number.count_of(self, exponent: Int) -> Int {
   size = @mantissa.value() * pow10(@exponent - exponent)

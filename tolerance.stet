@@ -77,6 +77,34 @@ pub fn Tolerance.verdict(self, measured: Reading) -> Verdict fails DifferentUnit
   if measured.compare(@limits.upper) == :greater { :too_high } else { :within }
 }
 
+pub type SheetError = bad_resolution | no_step_within
+
+SheetError is Shown {
+  fn text(self) -> Text {
+    match self {
+      :bad_resolution => "a resolution has to be a positive power of ten, such as 1 mV or 0.01 V"
+      :no_step_within => "no whole number of steps of the resolution is within the tolerance"
+    }
+  }
+}
+
+// The limits to print for a display with this resolution, which both end at just that place.
+// They're rounded inward, so that whatever the display shows is between them just when it's within.
+pub fn Tolerance.sheet_limits(self, resolution: Reading) -> Limits
+    fails SheetError | DifferentUnits | DoesNotFit {
+  if resolution.unit() != @nominal.unit() {
+    fail DifferentUnits { left: resolution.unit(), right: @nominal.unit() }
+  }
+
+  if not resolution.number.is_power_of_ten() { fail SheetError.bad_resolution }
+
+  place = resolution.number.leading_power()
+  lower = @limits.lower.number.round_to_place(place, :up) else fail DoesNotFit {}
+  upper = @limits.upper.number.round_to_place(place, :down) else fail DoesNotFit {}
+  if upper.is_below(lower) { fail SheetError.no_step_within }
+  Limits { lower: @nominal.with_number(lower), upper: @nominal.with_number(upper) }
+}
+
 Tolerance is Shown {
   // Writes the tolerance in the form that it was read in, with each number's digits and prefix.
   fn text(self) -> Text {

@@ -157,3 +157,44 @@ test verdict_of {
 test "a reading in another unit gets no verdict" {
   expect verdict_of("12.0 mF") fails DifferentUnits { left: :farad, right: :ohm }
 }
+
+fn sheet(text: Str, resolution: Str) -> (Text, Text) {
+  parse(text).sheet_limits(reading.parse(resolution)).texts()
+}
+
+test sheet {
+  "10 V±(35ppm+50uV)", "1 µV"           => ("9.999600 V", "10.000400 V")
+  "10 V±(35ppm+50uV)", "1 mV"           => ("10.000 V", "10.000 V")
+  "10 V±(35ppm+50uV)", "0.0010 V"       => ("10.000 V", "10.000 V")
+  "-12.0 V +1.3 % / -0.275 V", "10 mV"  => ("-12.27 V", "-11.85 V")
+  "-12.0 V +1.3 % / -0.275 V", "100 mV" => ("-12.2 V", "-11.9 V")
+  "0 V ± (1 % + 4 mV)", "10 mV"         => ("0.00 V", "0.00 V")
+  "4.7 kΩ ± 1 %", "10 Ω"                => ("4.66 kΩ", "4.74 kΩ")
+  "4700 Ω ± 1 %", "0.01 kΩ"             => ("4.66E3 Ω", "4.74E3 Ω")
+  "1.000 V ± 100.0 %", "10 µV"          => ("0.00000 V", "2.00000 V")
+  "3.35 V ± 50 mV", "0.1 V"             => ("3.3 V", "3.4 V")
+}
+
+test "a resolution can be far from the limits' own places" {
+  expect sheet("0 V ± 1E-32000 V", "1E32000 V") == ("0E32000 V", "0E32000 V")
+  expect sheet("0E32000 V ± 0 V", "1E-32000 V") == ("0E-32000 V", "0E-32000 V")
+  expect sheet("1E32000 V +0 V / -1 ppm", "1E32000 V") == ("1E32000 V", "1E32000 V")
+  expect sheet("0 V ± {"9".repeat(38)} V", "1E38 V") == ("0E38 V", "0E38 V")
+  expect sheet("2 V ± 1 V", "1E-37 V") == ("1.{"0".repeat(37)} V", "3.{"0".repeat(37)} V")
+}
+
+test "a resolution is a positive power of ten, in the nominal's unit" {
+  resolution = each("5 mV", "0 V", "0.0 V", "-1 mV", "11 mV", "1.{"0".repeat(36)}1 mV")
+  expect sheet("10 V ± 1 %", resolution) fails SheetError.bad_resolution
+  expect sheet("10 V ± 1 %", "1 mA") fails DifferentUnits { left: :ampere, right: :volt }
+}
+
+test "there's no sheet if the display could never be within" {
+  expect sheet(each("3.35 V ± 20 mV", "-3.35 V ± 20 mV"), "0.1 V") fails SheetError.no_step_within
+  expect sheet(each("1 V ± 1 %", "-1 V ± 1 %"), "1E32000 V") fails SheetError.no_step_within
+}
+
+test "there's no sheet if either limit doesn't fit in a reading" {
+  expect sheet(each("9 V ± 1 V", "-9 V ± 1 V"), "1E-37 V") fails DoesNotFit {}
+  expect sheet("1E32000 V ± 0 V", "1E-32000 V") fails DoesNotFit {}
+}

@@ -43,6 +43,13 @@ pub fn Exact.trimmed(self, place: Int) -> Exact {
   trimmed
 }
 
+// The multiple of 10^`place` that the value is rounded to.
+pub fn Exact.rounded(self, place: Int, rounding: Round) -> Exact {
+  finest = @plus(Exact { count: Integer.from_int(0), exponent: place })
+  steps = finest.count.div_rounded(power_of_ten(place - finest.exponent), rounding)
+  Exact { count: steps else panic("a power of ten isn't zero"), exponent: place }
+}
+
 // The reading in volts that has just these digits, or none if there's no such reading.
 pub fn Exact.in_volts(self) -> Reading? {
   reading.parse("{@count}E{@exponent} V") catch _ { return none }

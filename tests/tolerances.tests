@@ -1,7 +1,7 @@
 // Generated tolerances, tried against the words of README.md.
 
 import ../reading { DoesNotFit, Prefix, Reading }
-import ../tolerance
+import ../tolerance { SheetError }
 import ./exact { Exact }
 import ./model { Digit, Sample, contents, joined }
 
@@ -125,5 +125,30 @@ test "a reading is within just when it's from one limit to the other" (case: Cas
   for measured in near(lower) + near(upper) + [case.nominal()] {
     expect (parsed.verdict(measured) == :too_low) == Exact.of(measured).is_below(lower)
     expect (parsed.verdict(measured) == :too_high) == upper.is_below(Exact.of(measured))
+  }
+}
+
+test "a display is between the sheet's limits just when it's within" (case: Case, gap: Gap) {
+  if not case.fits() { return }
+  parsed = tolerance.parse(case.typed())
+  place = case.nominal().exponent() + gap
+  resolution = reading.parse("1.0E{place} V")
+  lower = case.limits().0.rounded(place, :ceiling)
+  upper = case.limits().1.rounded(place, :floor)
+
+  if upper.is_below(lower) {
+    expect parsed.sheet_limits(resolution) fails SheetError.no_step_within
+  } else if lower.in_volts() is some(least) and upper.in_volts() is some(most) {
+    sheet = parsed.sheet_limits(resolution)
+    expect contents(sheet.lower) == contents(least) and contents(sheet.upper) == contents(most)
+    expect sheet.lower.prefix() == case.sample.prefix and sheet.upper.prefix() == case.sample.prefix
+
+    for shown in near(lower) + near(upper) {
+      if Exact.of(shown).trimmed(place).exponent < place { continue }
+      is_between = shown.compare(sheet.lower) != :less and shown.compare(sheet.upper) != :greater
+      expect is_between == (parsed.verdict(shown) == :within)
+    }
+  } else {
+    expect parsed.sheet_limits(resolution) fails DoesNotFit {}
   }
 }
