@@ -1,6 +1,7 @@
-// Checks a batch of 4.7 kΩ resistors against their limits, from what several meters reported.
+// Checks a batch of 4.7 kΩ resistors against their tolerance, from what several meters reported.
 
-import reading { Reading }
+import reading
+import reading/tolerance { Tolerance, Verdict }
 
 const reported: List<Text> = [
   "4.70kΩ",
@@ -11,21 +12,25 @@ const reported: List<Text> = [
   "12.0 mF",
 ]
 
-// This uses the exact value, so a part that's just over the limit can't pass by being rounded.
-fn verdict(measured: Reading) -> Str {
-  if measured.compare(reading.parse("4.653 kΩ")) == :less { return "too low" }
-  if measured.compare(reading.parse("4.747 kΩ")) == :greater { "too high" } else { "passes" }
+table wording(verdict: Verdict) -> Str {
+  :too_low  => "too low"
+  :within   => "passes"
+  :too_high => "too high"
 }
 
-fn describe(text: Str) -> Text {
+fn describe(text: Str, allowed: Tolerance) -> Text {
   measured = reading.parse(text)
   ohms = measured.rescale(:base).plain_number()
-  "{measured.format(digits: 3)} {verdict(measured)} (exactly {ohms} Ω)"
+
+  // This uses the exact value, so a part that's just over the limit can't pass by being rounded.
+  verdict = allowed.verdict(measured)
+  "{measured.format(digits: 3)} {wording(verdict)} (exactly {ohms} Ω)"
 }
 
 fn main() {
+  allowed = tolerance.parse("4.7 kΩ ± 1 %")
   for text in reported {
-    outcome = describe(text) catch e { "refused, since {e}" }
+    outcome = describe(text, allowed) catch e { "refused, since {e}" }
     Console.print("{text}: {outcome}")
   }
 }
