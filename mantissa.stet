@@ -36,8 +36,15 @@ pub fn from_digits(digits: [u8]) -> U128 {
 }
 
 pub fn count_digits(count: Count) -> DigitCount {
+  claim has_digits(count.abs(), result)
+
   var digits = 1, bound: i128 = 10
   while bound <= count.abs() {
+    invariant 1 <= digits <= max_digits and bound == pow10(digits)
+    invariant digits == 1 or pow10(digits - 1) <= count.abs()
+
+    proof fits(digits + 1)
+    proof counts_have_38_digits()
     digits += 1
     bound *= 10
   }
@@ -106,6 +113,8 @@ pub proof fn fits(count: Int) {
 
   claim pow10(count) < 1 << 127
 }
+
+pub proof fn counts_have_38_digits() { claim pow10(max_digits) == max_count + 1 }
 
 pub proof fn leading_zeros_add_nothing(digits: [u8], zeros: Int) {
   require 0 <= zeros <= digits.size, every at in 0..zeros { digits[at] == '0' }

@@ -79,6 +79,8 @@ pub fn parse(text: Str) -> Reading fails ParseError {
 
 // The number that's written under a prefix, if it's within the limits on digits and size.
 internal fn read_number(written: Written, prefix: Prefix) -> Number fails ParseError {
+  proved require (written.whole.bytes + written.fraction.bytes).all(digit => '0' <= digit <= '9')
+
   digits = written.digits()
   significant = digits.trim_start_chars("0").bytes
   proof mantissas.leading_zeros_add_nothing(digits, digits.size - significant.size)

@@ -4,7 +4,7 @@
 // cancel. So it's kept digit by digit, and each addition only touches the places that it changes.
 
 import ./mantissa { Count, max_count }
-import ./number { Number }
+import ./number { Number, max_power }
 
 // Each digit has a sign of its own, so that a subtraction never has to look further up to borrow.
 type Digit = i8 where -9 <= it <= 9
@@ -12,8 +12,9 @@ type Digit = i8 where -9 <= it <= 9
 // The first digit stands for 10^lowest, and each of the others for ten times the one before.
 pub type Sum { pub readonly lowest: Place, digits: List<Digit> }
 
-// A power of ten. This takes in the last place of any product of two Numbers.
-pub type Place = Int where -70_000 <= it <= 70_000
+// A power of ten. This takes in every place of any product of two Numbers.
+const max_place = 2 * max_power + 100
+pub type Place = Int where -max_place <= it <= max_place
 
 // Makes a zero, to which nothing can be added that ends below 10^`lowest`.
 pub fn Sum.new(lowest: Place) -> Sum { Sum { lowest, digits: [] } }
@@ -34,14 +35,20 @@ pub fn Sum.add(edit self, count: Count, place: Place) {
 
 // Adds a × b × 10^`place`. The product may have 76 digits, so it's made from halves of 19.
 pub fn Sum.add_product(edit self, a: Count, b: Count, place: Place) {
-  require place >= @lowest
+  require @lowest <= place <= max_place - 38
 
-  half: i128 = 10_000_000_000_000_000_000
-  @add((a % half) * (b % half), place)
-  @add((a % half) * (b / half), place + 19)
-  @add((a / half) * (b % half), place + 19)
-  @add((a / half) * (b / half), place + 38)
+  (a_high, a_low) = halves(a)
+  (b_high, b_low) = halves(b)
+  @add(a_low * b_low, place)
+  @add(a_low * b_high, place + 19)
+  @add(a_high * b_low, place + 19)
+  @add(a_high * b_high, place + 38)
 }
+
+const half_step: i128 = 10_000_000_000_000_000_000
+type Half = i128 where -half_step < it < half_step
+
+fn halves(count: Count) -> (Half, Half) { (count / half_step, count % half_step) }
 
 // Returns the sum, ending at 10^`place` or as much further down as it needs to be exact. Returns
 // none if that doesn't fit in a Number.
