@@ -15,6 +15,7 @@ write_main() {
   cat > src/main.stet <<END
 $1
 import lab/reading { Precision, Prefix }
+import lab/reading/tolerance
 
 fn use_everything(left: Str, right: Str, digits: Precision, prefix: Prefix) {
   $2
@@ -25,6 +26,10 @@ fn use_everything(left: Str, right: Str, digits: Precision, prefix: Prefix) {
   Console.print("{a.rescale(prefix).text()} {a.rescale(prefix).plain_number()}")
   Console.print("{a.round(digits)} {a.normalize()} {a.format()} {a.format(digits)}")
   Console.print("{a.compare(b)} {a.subtract(b)} {reading.to_float_lossy(a, prefix)}")
+
+  t = tolerance.parse(right)
+  Console.print("{t.text()} {t.nominal()} {t.limits().lower} {t.verdict(a)}")
+  Console.print("{t.sheet_limits(a).upper}")
 }
 
 fn main() {
@@ -38,7 +43,8 @@ head -n 1 "$package/package.stet" > package.stet
 write_main "" ""
 
 # A call that's added to the package has to be added above too.
-for name in $(sed -nE 's/^pub (restricted )?fn (Reading\.)?([a-z_]+).*/\3/p' "$package/reading.stet")
+for name in $(sed -nE 's/^pub (restricted )?fn ([A-Za-z]+\.)?([a-z_]+).*/\3/p' \
+  "$package/reading.stet" "$package/tolerance.stet")
 do
   if ! grep -q "\.$name(" src/main.stet; then
     echo "this test doesn't call $name"
