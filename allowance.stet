@@ -2,10 +2,10 @@
 
 import unicode
 import ./notation
-import ./number { Number }
+import ./number { Number, Place }
 import ./reading { DifferentUnits, ParseError, Reading, Unit }
 import ./scanning
-import ./sum { Place, Sum }
+import ./sum { Sum }
 
 // A share is so many parts in 10^`places` of the nominal's size.
 table Ratio | symbol: Str | places: Int {

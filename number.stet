@@ -1,5 +1,7 @@
 // An exact decimal number that knows how many of its digits are significant.
 
+part proofs/number
+
 import u128 { U128 }
 import ./grammar { Numeral }
 import ./mantissa as mantissas { Count, DigitCount, has_digits, max_digits }
@@ -7,6 +9,10 @@ import ./mantissa as mantissas { Count, DigitCount, has_digits, max_digits }
 // This limit is our own. Without one, a few bytes of input could stand for a number that takes
 // gigabytes to write out.
 pub const max_power = 32_000
+
+// A power of ten. This takes in every place of a Number, and of a product of two.
+pub const max_place = 2 * max_power + 100
+pub type Place = Int where -max_place <= it <= max_place
 
 // The value is mantissa × 10^exponent, so 4.70 is 470 and -2. Trailing zeros stay in the mantissa,
 // since they're significant. A zero has one digit, and keeps its sign and its exponent.
@@ -46,6 +52,16 @@ pub fn Number.of(is_negative: Bool, significant: [u8], exponent: Int) -> Number?
 // Makes the number count × 10^exponent, which has no minus sign if it's zero. Returns none if it's
 // out of range.
 pub fn Number.of_count(count: Count, exponent: Int) -> Number? {
+  claim if result is some(number) {
+    number.count() == count and number.exponent == exponent and not number.is_minus_zero()
+  }
+
+  claim every number: Number {
+    if number.count() == count and number.exponent == exponent { result is not none }
+  } by {
+    has_one_length(number.mantissa.value(), number.digits, mantissas.count_digits(count))
+  }
+
   if_in_range(count < 0, u128.wrap(count.abs()), mantissas.count_digits(count), exponent)
 }
 
@@ -67,6 +83,8 @@ pub fn Number.is_zero(self) -> Bool { @mantissa == u128.zero }
 
 // The mantissa with its sign.
 pub fn Number.count(self) -> Count {
+  claim result == if @is_negative { -@mantissa.value() } else { @mantissa.value() }
+
   size = @mantissa.wrap_to_i128()
   if @is_negative { -size } else { size }
 }
@@ -146,6 +164,21 @@ pub fn Number.round_to_place(self, place: Int, direction: Direction) -> Number? 
 pub spec fn Number.count_of(self, exponent: Int) -> Int {
   size = @mantissa.value() * pow10(@exponent - exponent)
   if @is_negative { -size } else { size }
+}
+
+// The exact value of count × 10^`place`, as a count of the lowest Place. That makes whole numbers
+// of all the values that claims speak of, so that they can be added and compared.
+pub spec fn exact(count: Int, place: Int) -> Int { count * pow10(place + max_place) }
+
+pub spec fn Number.value(self) -> Int {
+  exact(if @is_negative { -@mantissa.value() } else { @mantissa.value() }, @exponent)
+}
+
+pub spec fn Number.is_minus_zero(self) -> Bool { @is_negative and @mantissa.value() == 0 }
+
+// Whether the number has this value, and ends at 10^`place` or only as much further as that needs.
+pub spec fn Number.states(self, value: Int, place: Int) -> Bool {
+  @value() == value and (@exponent == place or (@exponent < place and @mantissa.value() % 10 != 0))
 }
 
 pub fn Number.is_below(self, other: Number) -> Bool {

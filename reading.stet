@@ -242,13 +242,32 @@ DoesNotFit is Shown {
 // Subtracts exactly. The result has this reading's prefix, ends at the finer of the two last
 // places, and has no minus sign if it's zero.
 pub fn Reading.subtract(self, other: Reading) -> Reading fails DifferentUnits | DoesNotFit {
+  spec finer = min(@exponent(), other.exponent())
+  claim if succeeds {
+    result.number.value() + other.number.value() == @number.value()
+      and result.exponent() == finer
+      and not result.number.is_minus_zero()
+      and result.prefix == @prefix
+      and result.unit == @unit
+  }
+
+  // It's only refused if the units differ, or if no reading could hold it.
+  claim (fails DifferentUnits { .. }) == (@unit != other.unit)
+  claim every number: Number {
+    if number.value() + other.number.value() == @number.value() and number.exponent == finer {
+      succeeds or @unit != other.unit
+    }
+  }
+
   if @unit != other.unit { fail DifferentUnits { left: @unit, right: other.unit } }
 
   place = min(@exponent(), other.exponent())
   var difference = Sum.new(place)
   difference.add(@number.count(), @exponent())
   difference.add(-other.number.count(), other.exponent())
-  @with_number(difference.to_number(place) else fail DoesNotFit {})
+  number = difference.to_number(place) else fail DoesNotFit {}
+  proof numbers.difference_ends_no_lower(@number, other.number, number)
+  @with_number(number)
 }
 
 pub data TooLargeForFloat {}
