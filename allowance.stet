@@ -2,7 +2,7 @@
 
 import unicode
 import ./notation
-import ./number { Number, Place }
+import ./number { Number, Place, exact }
 import ./reading { DifferentUnits, ParseError, Reading, Unit }
 import ./scanning
 import ./sum { Sum }
@@ -17,6 +17,34 @@ type Term = fixed(Reading) | share(Number, Ratio)
 
 // The sum of its terms, which are kept as they were written.
 pub type Allowance { terms: List<Term> }
+  claim every term in @terms { not term.has_minus() }
+
+spec fn Term.has_minus(self) -> Bool {
+  match self {
+    :fixed(amount) => amount.is_negative()
+    :share(parts, _) => parts.is_negative
+  }
+}
+
+// The exact value of the allowance, for this nominal.
+pub spec fn Allowance.value(self, nominal: Number) -> Int {
+  claim result >= 0
+
+  @terms.sum(term => term.value(nominal))
+}
+
+// This repeats Ratio's places on purpose, so that a slip in that table can't change the claims too.
+spec fn Term.value(self, nominal: Number) -> Int {
+  claim @has_minus() or result >= 0
+
+  match self {
+    :fixed(amount) => amount.number.value()
+    :share(parts, ratio) => {
+      product = parts.mantissa.value() * nominal.mantissa.value()
+      exact(product, parts.exponent + nominal.exponent - if ratio == :percent { 2 } else { 6 })
+    }
+  }
+}
 
 pub type AllowanceError = missing_term | signed_term | bad_term(ParseError) | bad_parentheses
 
@@ -41,6 +69,9 @@ pub fn Allowance.parse(text: Str, unit: Unit) -> Allowance fails AllowanceError 
 
   var terms = List<Term>()
   loop {
+    invariant every term in terms { not term.has_minus() }
+    decreases rest.size
+
     (first, after) = scanning.split_at_plus(rest)
     terms.push(parse_term(first, unit))
     if after.is_empty() { return Allowance { terms } }
@@ -49,6 +80,9 @@ pub fn Allowance.parse(text: Str, unit: Unit) -> Allowance fails AllowanceError 
 }
 
 fn parse_term(text: Str, unit: Unit) -> Term fails AllowanceError | DifferentUnits {
+  claim if succeeds { not result.has_minus() }
+  claim if succeeds and result is :fixed(amount) { amount.unit() == unit }
+
   (numeral, symbol) = scanning.split_off_symbol(text)
   if numeral.is_empty() and symbol.is_empty() { fail AllowanceError.missing_term }
   if numeral.starts_with("+") or numeral.starts_with("-") { fail AllowanceError.signed_term }
@@ -73,12 +107,35 @@ pub table Side | sign: Int {
 // The limit on one side of the nominal, which ends at the nominal's last place or as much further
 // as it needs to be exact. Returns none if it doesn't fit in a Number.
 pub fn Allowance.limit(self, nominal: Number, side: Side) -> Number? {
-  var lowest = nominal.exponent
-  for term in @terms { lowest = min(lowest, term.last_place(nominal)) }
+  spec value = if side == :upper {
+    nominal.value() + @value(nominal)
+  } else {
+    nominal.value() - @value(nominal)
+  }
+
+  claim if result is some(number) {
+    number.states(value, nominal.exponent) and not number.is_minus_zero()
+  }
+
+  claim every number: Number {
+    if number.states(value, nominal.exponent) { result is not none }
+  }
+
+  var lowest: Place = nominal.exponent
+  for at, term in @terms {
+    invariant lowest <= nominal.exponent
+    invariant every done in @terms[..at] { lowest <= done.last_place(nominal) }
+
+    lowest = min(lowest, term.last_place(nominal))
+  }
 
   var limit = Sum.new(lowest)
   limit.add(nominal.count(), nominal.exponent)
-  for term in @terms {
+  for at, term in @terms {
+    invariant limit.lowest == lowest
+    invariant limit.value()
+      == nominal.value() + side.sign * @terms[..at].sum(term => term.value(nominal))
+
     place = term.last_place(nominal)
     match term {
       :fixed(amount) => limit.add(side.sign * amount.number.count(), place)

@@ -2,6 +2,7 @@
 
 import ./mantissa as mantissas
 import ./reading { Precision, Prefix, Reading }
+import ./tolerance { Tolerance }
 
 // Whether two readings have the same sign, significant digits, value and unit.
 spec fn is_same(a: Reading, b: Reading) -> Bool {
@@ -77,4 +78,11 @@ pub proof fn format_needs_no_exponent(measured: Reading, digits: Precision) {
   claim if shown.mantissa().value() > 0 and -30 <= shown.exponent() + shown.digits() - 1 < 30 {
     measured.format(digits) == "{shown.plain_number()} {shown.prefix().symbol}{shown.unit().symbol}"
   }
+}
+
+// A part that's just what it should be is never failed, and nor is one that's right on a limit.
+pub proof fn nominal_and_limits_are_within(allowed: Tolerance) {
+  claim allowed.verdict(allowed.nominal()) == :within
+  claim allowed.verdict(allowed.limits().lower) == :within
+  claim allowed.verdict(allowed.limits().upper) == :within
 }

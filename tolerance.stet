@@ -6,12 +6,35 @@ must not panic
 
 import unicode
 import ./allowance as allowances { Allowance, Side }
+import ./number as numbers
 import ./reading { DifferentUnits, DoesNotFit, ParseError, Reading, Unit }
 import ./scanning
 
 pub type Tolerance { nominal: Reading, sides: Sides, limits: Limits }
+  claim @is_limit(@limits.lower) and @limits.lower.number.states(@least(), @nominal.exponent())
+  claim @is_limit(@limits.upper) and @limits.upper.number.states(@most(), @nominal.exponent())
 
-// Both have the nominal's prefix, and a zero has no minus sign.
+// The exact value of the nominal less its lower allowance.
+internal spec fn Tolerance.least(self) -> Int {
+  match @sides {
+    :both(lower) | :apart(_, lower) => @nominal.number.value() - lower.value(@nominal.number)
+  }
+}
+
+// The exact value of the nominal plus its upper allowance.
+internal spec fn Tolerance.most(self) -> Int {
+  match @sides {
+    :both(upper) | :apart(upper, _) => @nominal.number.value() + upper.value(@nominal.number)
+  }
+}
+
+// Whether `limit` is written as every limit has to be.
+spec fn Tolerance.is_limit(self, limit: Reading) -> Bool {
+  limit.unit() == @nominal.unit()
+    and limit.prefix() == @nominal.prefix()
+    and not limit.number.is_minus_zero()
+}
+
 pub data Limits { lower: Reading, upper: Reading }
 
 // The allowances, in the form that they were written in.
@@ -73,6 +96,16 @@ pub type Verdict = too_low | within | too_high
 
 // Judges a reading by its exact value. One that's on a limit is within.
 pub fn Tolerance.verdict(self, measured: Reading) -> Verdict fails DifferentUnits {
+  spec value = measured.number.value()
+  claim fails == (measured.unit() != @nominal.unit())
+  claim if succeeds {
+    (result == :within) == (@least() <= value <= @most())
+      and (result == :too_low) == (value < @least())
+      and (result == :too_high) == (value > @most())
+  }
+
+  proof numbers.order_is_by_value(measured.number, @limits.lower.number)
+  proof numbers.order_is_by_value(measured.number, @limits.upper.number)
   if measured.compare(@limits.lower) == :less { return :too_low }
   if measured.compare(@limits.upper) == :greater { :too_high } else { :within }
 }

@@ -47,3 +47,12 @@ pub proof fn difference_ends_no_lower(a: Number, b: Number, difference: Number) 
     place,
   )
 }
+
+pub proof fn order_is_by_value(a: Number, b: Number) {
+  spec lowest = min(a.exponent, b.exponent)
+  claim (a.count_of(lowest) < b.count_of(lowest)) == (a.value() < b.value())
+  claim (a.count_of(lowest) == b.count_of(lowest)) == (a.value() == b.value())
+
+  lower_place(a.count(), a.exponent, lowest)
+  lower_place(b.count(), b.exponent, lowest)
+}
