@@ -133,6 +133,14 @@ proof fn rounding_keeps_size(rounded: Int, exact: Int, kept: Int, dropped: Int) 
 
 // Whether the value is 1, 10, 0.1 or the like, with any number of zeros after its 1.
 pub fn Number.is_power_of_ten(self) -> Bool {
+  claim if result { @value() == exact(1, @leading_power()) }
+  claim every place: Place {
+    if @value() == exact(1, place) { result and @leading_power() == place }
+  } by {
+    is_one_and_zeros(self, place)
+  }
+
+  proof lower_place(1, @leading_power(), @exponent)
   not @is_negative and @mantissa == mantissas.power_of_ten(@digits - 1)
 }
 
@@ -143,6 +151,19 @@ pub type Direction = up | down
 pub fn Number.round_to_place(self, place: Int, direction: Direction) -> Number? {
   require -max_power <= place <= max_power
 
+  claim if result is some(number) {
+    number.is_next_step(@value(), place, direction) and not number.is_minus_zero()
+  }
+
+  claim every number: Number {
+    if number.is_next_step(@value(), place, direction) {
+      result is some(same) and same.value() == number.value()
+    }
+  } by {
+    has_one_next_step(self, place, direction, number)
+  }
+
+  proof steps_are_next(self, place, direction)
   if @is_zero() { return Number.of_count(0, place) }
 
   if place <= @exponent {
@@ -158,6 +179,12 @@ pub fn Number.round_to_place(self, place: Int, direction: Direction) -> Number? 
   }
 
   Number.of_count(steps, place)
+}
+
+// Whether the number ends at 10^`place`, and is the first such one from `value` in this direction.
+pub spec fn Number.is_next_step(self, value: Int, place: Int, direction: Direction) -> Bool {
+  moved = if direction == :up { @value() - value } else { value - @value() }
+  @exponent == place and 0 <= moved < exact(1, place)
 }
 
 // The exact value, as a count of 10^`exponent`, for an exponent that's no higher than its own.

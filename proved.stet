@@ -1,6 +1,7 @@
 // The rules that take several calls to state. They see a reading only as its users do.
 
 import ./mantissa as mantissas
+import ./number as numbers
 import ./reading { Precision, Prefix, Reading }
 import ./tolerance { Tolerance }
 
@@ -85,4 +86,24 @@ pub proof fn nominal_and_limits_are_within(allowed: Tolerance) {
   claim allowed.verdict(allowed.nominal()) == :within
   claim allowed.verdict(allowed.limits().lower) == :within
   claim allowed.verdict(allowed.limits().upper) == :within
+}
+
+// A technician who compares a display with the test sheet reaches the same verdict as the tool.
+pub proof fn sheet_agrees_with_verdict(allowed: Tolerance, resolution: Reading, shown: Reading) {
+  require shown.unit() == allowed.nominal().unit()
+
+  claim if allowed.sheet_limits(resolution) returns sheet
+      and shown.number.value() % resolution.number.value() == 0 {
+    (shown.compare(sheet.lower) != :less and shown.compare(sheet.upper) != :greater)
+      == (allowed.verdict(shown) == :within)
+  }
+
+  if allowed.sheet_limits(resolution) returns sheet
+      and shown.number.value() % resolution.number.value() == 0 {
+    place = sheet.lower.exponent()
+    numbers.order_is_by_value(shown.number, sheet.lower.number)
+    numbers.order_is_by_value(shown.number, sheet.upper.number)
+    numbers.skips_no_step(sheet.lower.number, allowed.least(), place, :up, shown.number.value())
+    numbers.skips_no_step(sheet.upper.number, allowed.most(), place, :down, shown.number.value())
+  }
 }

@@ -6,7 +6,7 @@ must not panic
 
 import unicode
 import ./allowance as allowances { Allowance, Side }
-import ./number as numbers
+import ./number as numbers { Number, exact }
 import ./reading { DifferentUnits, DoesNotFit, ParseError, Reading, Unit }
 import ./scanning
 
@@ -125,6 +125,27 @@ SheetError is Shown {
 // They're rounded inward, so that whatever the display shows is between them just when it's within.
 pub fn Tolerance.sheet_limits(self, resolution: Reading) -> Limits
     fails SheetError | DifferentUnits | DoesNotFit {
+  spec step = resolution.number.value()
+  claim if succeeds {
+    step == exact(1, result.lower.exponent())
+      and result.lower.number.is_next_step(@least(), result.upper.exponent(), :up)
+      and result.upper.number.is_next_step(@most(), result.lower.exponent(), :down)
+      and result.lower.number.value() <= result.upper.number.value()
+      and @is_limit(result.lower)
+      and @is_limit(result.upper)
+  }
+
+  // It's only refused if the units differ, or if there are no such limits.
+  claim (fails DifferentUnits { .. }) == (resolution.unit() != @nominal.unit())
+  claim every lower: Number, upper: Number {
+    if step == exact(1, lower.exponent)
+        and lower.is_next_step(@least(), upper.exponent, :up)
+        and upper.is_next_step(@most(), lower.exponent, :down)
+        and lower.value() <= upper.value() {
+      succeeds or resolution.unit() != @nominal.unit()
+    }
+  }
+
   if resolution.unit() != @nominal.unit() {
     fail DifferentUnits { left: resolution.unit(), right: @nominal.unit() }
   }
@@ -134,6 +155,7 @@ pub fn Tolerance.sheet_limits(self, resolution: Reading) -> Limits
   place = resolution.number.leading_power()
   lower = @limits.lower.number.round_to_place(place, :up) else fail DoesNotFit {}
   upper = @limits.upper.number.round_to_place(place, :down) else fail DoesNotFit {}
+  proof numbers.order_is_by_value(upper, lower)
   if upper.is_below(lower) { fail SheetError.no_step_within }
   Limits { lower: @nominal.with_number(lower), upper: @nominal.with_number(upper) }
 }
