@@ -243,6 +243,7 @@ DoesNotFit is Shown {
 // places, and has no minus sign if it's zero.
 pub fn Reading.subtract(self, other: Reading) -> Reading fails DifferentUnits | DoesNotFit {
   spec finer = min(@exponent(), other.exponent())
+  claim terminates
   claim if succeeds {
     result.number.value() + other.number.value() == @number.value()
       and result.exponent() == finer

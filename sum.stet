@@ -34,6 +34,7 @@ pub fn Sum.add(edit self, count: Count, place: Place) {
   var carry: i128 = count, at = place - @lowest
   while carry != 0 {
     invariant value_of(@digits) + carry * pow10(at) == total
+    decreases (max(@digits.size - at, 0), carry.abs())
 
     spec before = @digits
     @digits.grow_to(at + 1, 0)

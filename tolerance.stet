@@ -64,6 +64,8 @@ FormError is Shown {
 // Reads a nominal and its allowances, as in "10 V ± (35 ppm + 50 µV)" or "100 µF +80 % / -20 %".
 pub fn parse(text: Str) -> Tolerance
     fails FormError | AllowanceError | DifferentUnits | DoesNotFit {
+  claim terminates
+
   (front, rest) = scanning.split_at_plus(text)
   nominal = reading.parse(front) catch e { fail FormError.bad_nominal(e) }
   sides = parse_sides(rest, nominal.unit())
@@ -126,6 +128,7 @@ SheetError is Shown {
 pub fn Tolerance.sheet_limits(self, resolution: Reading) -> Limits
     fails SheetError | DifferentUnits | DoesNotFit {
   spec step = resolution.number.value()
+  claim terminates
   claim if succeeds {
     step == exact(1, result.lower.exponent())
       and result.lower.number.is_next_step(@least(), result.upper.exponent(), :up)
