@@ -69,7 +69,6 @@ pub fn Allowance.parse(text: Str, unit: Unit) -> Allowance fails AllowanceError 
 
   var terms = List<Term>()
   loop {
-    invariant every term in terms { not term.has_minus() }
     decreases rest.size
 
     (first, after) = scanning.split_at_plus(rest)

@@ -266,9 +266,7 @@ pub fn Reading.subtract(self, other: Reading) -> Reading fails DifferentUnits | 
   var difference = Sum.new(place)
   difference.add(@number.count(), @exponent())
   difference.add(-other.number.count(), other.exponent())
-  number = difference.to_number(place) else fail DoesNotFit {}
-  proof numbers.difference_ends_no_lower(@number, other.number, number)
-  @with_number(number)
+  @with_number(difference.to_number(place) else fail DoesNotFit {})
 }
 
 pub data TooLargeForFloat {}

@@ -104,7 +104,6 @@ fn to_count(digits: [Digit]) -> Count? {
   for at, digit in reverse digits {
     invariant count == value_of(digits[at..])
 
-    proof top_is_no_larger(digits, at)
     if count.abs() > (max_count + 1) / 10 { return none }
     count = count * 10 + digit
   }

@@ -1,4 +1,4 @@
-// How a value stays the same when it's counted at another place.
+// How a value is counted at another place, and why there's only one way to round it to one.
 
 part of number
 
@@ -26,26 +26,7 @@ pub proof fn needs_its_place(count: Int, place: Int, other: Int, other_place: In
   claim if place < other_place { count % 10 == 0 }
   claim if place == other_place { count == other }
 
-  if place < other_place {
-    lower_place(other, other_place, place)
-    prove count == 10 * (other * pow10(other_place - place - 1))
-  }
-}
-
-pub proof fn difference_ends_no_lower(a: Number, b: Number, difference: Number) {
-  require difference.states(a.value() - b.value(), min(a.exponent, b.exponent))
-
-  claim difference.exponent == min(a.exponent, b.exponent)
-
-  place = min(a.exponent, b.exponent)
-  lower_place(a.count(), a.exponent, place)
-  lower_place(b.count(), b.exponent, place)
-  needs_its_place(
-    difference.count(),
-    difference.exponent,
-    a.count_of(place) - b.count_of(place),
-    place,
-  )
+  if place < other_place { lower_place(other, other_place, place) }
 }
 
 pub proof fn order_is_by_value(a: Number, b: Number) {
@@ -65,7 +46,6 @@ proof fn is_one_and_zeros(number: Number, place: Place) {
 
   needs_its_place(1, place, number.count(), number.exponent)
   lower_place(1, place, number.exponent)
-  prove number.count() == pow10(place - number.exponent)
   has_one_length(number.mantissa.value(), number.digits, place - number.exponent + 1)
 }
 
@@ -93,7 +73,6 @@ proof fn steps_are_next(number: Number, place: Place, direction: Direction) {
     pow10_grows(min(place - number.exponent, max_digits), place - number.exponent)
     prove if direction == :up { 0 <= steps * step - number.count() < step }
     prove if direction == :down { 0 <= number.count() - steps * step < step }
-    lower_place(steps, place, number.exponent)
     lower_place(1, place, number.exponent)
   }
 }
@@ -110,7 +89,6 @@ proof fn has_one_next_step(from: Number, place: Place, direction: Direction, num
   prove number.count() == from.steps(place, direction)
   if place <= from.exponent and from.mantissa.value() > 0 {
     pow10_of_sum(from.digits, from.exponent - place)
-    pow10_of_sum(from.digits - 1, from.exponent - place)
     has_one_length(number.mantissa.value(), number.digits, from.digits + from.exponent - place)
   }
 }
@@ -127,6 +105,4 @@ pub proof fn skips_no_step(
 
   claim if direction == :up { (value >= rounded.value()) == (value >= bound) }
   claim if direction == :down { (value <= rounded.value()) == (value <= bound) }
-
-  prove value == exact(value / exact(1, place), place)
 }

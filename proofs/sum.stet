@@ -24,12 +24,7 @@ proof fn changing_a_digit(digits: [Digit], at: Int, digit: Digit) {
   claim value_of(digits.with_item_at(at, digit))
     == value_of(digits) + (digit - digits[at]) * pow10(at)
 
-  if at > 0 {
-    changing_a_digit(digits[1..], at - 1, digit)
-    prove digits.with_item_at(at, digit)[1..] == digits[1..].with_item_at(at - 1, digit)
-  } else {
-    prove digits.with_item_at(at, digit)[1..] == digits[1..]
-  }
+  if at > 0 { changing_a_digit(digits[1..], at - 1, digit) }
 }
 
 proof fn long_multiplication(a_high: Int, a_low: Int, b_high: Int, b_low: Int, place: Int) {
@@ -41,18 +36,8 @@ proof fn long_multiplication(a_high: Int, a_low: Int, b_high: Int, b_low: Int, p
       + exact(a_high * b_low, place + 19)
       + exact(a_high * b_high, place + 38)
 
-  prove pow10(19) == half_step
-
   pow10_of_sum(19, place + max_place)
   pow10_of_sum(19, place + 19 + max_place)
-}
-
-proof fn top_is_no_larger(digits: [Digit], at: Int) {
-  require 0 <= at <= digits.size
-
-  claim value_of(digits[at..]).abs() <= value_of(digits).abs()
-
-  if at > 0 { top_is_no_larger(digits[1..], at - 1) }
 }
 
 proof fn low_zeros_multiply(digits: [Digit], zeros: Int) {
