@@ -1,4 +1,5 @@
-// The rules that take several calls to state. They see a reading only as its users do.
+// The rules that take several calls to state. They see a reading only as its users do, or by its
+// exact value.
 
 import ./mantissa as mantissas
 import ./number as numbers
