@@ -1,7 +1,10 @@
 # Notes
 
 ## Open questions about the spec
-None.
+The ticket on capitals reads a symbol as "the prefix and the unit that it stands for", but some stand for more than one.
+
+1. Should "MOHM" (mΩ or MΩ), "MHZ" (mHz or MHz), "MM", "US" (µS or µs), "AH" (aH or Ah) and their like be read? They're refused, since choosing would be a guess (rule 4), and a wrong one can be off by a factor of a billion. Reading them would take a rule from the owner, or a way for a caller to say what the meter means.
+2. Should "MV", "MA", "PF", "PA", "S" and the other capitals that are already the SI's symbols ever mean mV, mA, pF, Pa or s? They keep the SI's meaning, since that's how such readings are written, and they have to read back (rule 1). So from a meter with only capitals, "5 MV" is still megavolts, and "100 NF ± 5 PF" allows 5 petafarads. README.md warns of this.
 
 ## Rules that must always hold
 1. A reading that I write at its own precision has the digits that I read, under a normalized prefix, and reads back the same.
@@ -13,12 +16,15 @@ None.
 7. My reading is within a tolerance just when its exact value lies from the nominal less the lower allowance to the nominal plus the upper one.
 8. A reading that's a whole number of steps of the resolution lies within my test sheet's limits just when its verdict is within.
 9. An error, added to what I subtracted, gives back exactly the first value.
+10. Capitals make no difference to my number. Its sign and its significant digits are the ones that I typed.
+11. Once it's read, my reading from capitals is like any other. It's written with the SI's symbols, and is compared, subtracted and judged just as if I'd typed it with them.
 
 ## Other rules that a user would notice
 - No zero is added to a measured value, even if more digits are asked for. So 230 V at two digits is "0.23 kV", and 47 V at one is "0.05 kV". Limits aren't measured, and do get zeros.
 - A zero has one significant digit, and keeps its sign and its places, so "-0.000 V" is written just so at any precision. It keeps its prefix too, if that's an engineering one, and otherwise gets one by its last place, so "0.00 cm" is "0.0 mm". Its last place has to be within the range of sizes. All zeros of a unit compare as equal.
-- A letter that stands alone is a unit and not a prefix. So "4.7m" is meters, "4.7K" is kelvins, and "4.7k" is refused.
+- A letter that stands alone is a unit and not a prefix. So "4.7m" and "4.7M" are meters, "4.7G" is grams, "4.7K" is kelvins, and "4.7k" is refused.
 - An E is an exponent only if digits follow it, so "2EV" is 2 exavolts.
+- µ is a small letter, so "µOHM" is refused. Greek's capital mu doesn't stand for it.
 - Only a point marks the decimals, and digits can't be grouped. "1,5 V" and "4 700 Ω" are refused.
 - Only the ASCII hyphen is a minus, in a tolerance too. "−1.25 mA" with U+2212 is refused.
 - °C, % and dB aren't units of a reading.
