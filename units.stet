@@ -1,4 +1,5 @@
-// The units and the SI prefixes, and how they're spelled. Case matters, since mW isn't MW.
+// The units and the SI prefixes, and how they're spelled. Case matters, since mW isn't MW, so a
+// symbol that's been written in capitals may have several meanings.
 
 import ./grammar { spells, spells_prefix, spells_unit }
 
@@ -85,6 +86,29 @@ pub fn read_symbol(symbol: Str) -> (Prefix, Unit)? {
   }
 
   none
+}
+
+// Ω is a capital already, so both of its characters stay as they are.
+fn Unit.is_in_capitals(self, text: Str) -> Bool {
+  text == @symbol.upper_ascii() or (self == :ohm and (text == "\u{2126}" or text == "OHM"))
+}
+
+fn Prefix.capitals(self) -> Text {
+  if self == :micro { "U" } else { @symbol.upper_ascii() }
+}
+
+// Every prefix and unit that's written as `symbol` in capitals. "KHZ" can only be kHz, but "MHZ" is
+// both mHz and MHz.
+pub fn meanings_in_capitals(symbol: Str) -> List<(Prefix, Unit)> {
+  var meanings = List<(Prefix, Unit)>()
+  for prefix in Prefix.all {
+    rest = symbol.strip_prefix(prefix.capitals()) else continue
+    for unit in Unit.all {
+      if unit.is_in_capitals(rest) { meanings.push((prefix, unit)) }
+    }
+  }
+
+  meanings
 }
 
 // The engineering prefixes are the powers of a thousand, which leaves out centi and its like.

@@ -56,3 +56,27 @@ test "the prefixes have the powers that the SI gives them" {
   expect ["cm", "dm", "m", "dam", "hm"].filter_map(symbol => read_symbol(symbol)?.0.power)
     == [-2, -1, 0, 1, 2]
 }
+
+test meanings_in_capitals {
+  "KHZ"  => [(:kilo, :hertz)]
+  "UF"   => [(:micro, :farad)]
+  "OHM"  => [(:base, :ohm)]
+  "KΩ"   => [(:kilo, :ohm)]
+  "MOHM" => [(:milli, :ohm), (:mega, :ohm)]
+  "US"   => [(:micro, :siemens), (:micro, :second)]
+  "AH"   => [(:atto, :henry), (:base, :ampere_hour)]
+  "kHZ"  => []
+  "OHMS" => []
+  "U"    => []
+  ""     => []
+}
+
+test "every spelling in capitals has just the meanings of the spellings that give it" {
+  var expected = Map<Text, List<(Prefix, Unit)>>()
+  for symbol in spellings.symbols() {
+    capitals = spellings.in_capitals(symbol.text)
+    expected.get_or_insert(capitals, []).push_unique((symbol.prefix, symbol.unit))
+  }
+
+  for capitals, meanings in expected { expect meanings_in_capitals(capitals) == meanings }
+}

@@ -59,3 +59,24 @@ pub fn of_prefix(prefix: Prefix) -> List<Text> {
     :quetta => ["Q"]
   }
 }
+
+// A spelling with its small letters written as capitals, in which µ is U.
+pub fn in_capitals(spelling: Str) -> Text {
+  spelling.replace("\u{b5}", "u").replace("\u{3bc}", "u").upper_ascii()
+}
+
+pub data Symbol { text: Text, prefix: Prefix, unit: Unit }
+
+// Every spelling of every prefix and unit.
+pub fn symbols() -> List<Symbol> {
+  var all = List<Symbol>()
+  for prefix in Prefix.all {
+    for unit in Unit.all {
+      for front in of_prefix(prefix) {
+        for back in of_unit(unit) { all.push(Symbol { text: front + back, prefix, unit }) }
+      }
+    }
+  }
+
+  all
+}
