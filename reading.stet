@@ -30,6 +30,7 @@ pub type ParseError =
   | out_of_range
   | missing_unit
   | unknown_unit(Text)
+  | ambiguous_unit(Text)
 
 ParseError is Shown {
   fn text(self) -> Text {
@@ -39,12 +40,17 @@ ParseError is Shown {
       :out_of_range => "a reading has to be between 1E-{max_power} and 1E{max_power} in size"
       :missing_unit => "a reading needs a unit after its number"
       :unknown_unit(symbol) => "\"{symbol}\" isn't a known unit, with or without a prefix"
+      :ambiguous_unit(symbol) => {
+        meanings = units.meanings_in_capitals(symbol)
+        choices = meanings.map(((prefix, unit)) => "{prefix.symbol}{unit.symbol}").join(" or ")
+        "\"{symbol}\" could be {choices}, and its capitals don't say which"
+      }
     }
   }
 }
 
-// Reads a number and a unit, which may have a prefix. Every digit from the first that isn't 0 is
-// significant, so "4700 Ω" has four and "0.0470 V" has three.
+// Reads a number and a unit, which may have a prefix, and may be in capitals. Every digit from the
+// first that isn't 0 is significant, so "4700 Ω" has four and "0.0470 V" has three.
 pub fn parse(text: Str) -> Reading fails ParseError {
   // The text is a number and a known symbol, with nothing left over, and the result is what they
   // say.
@@ -72,9 +78,20 @@ pub fn parse(text: Str) -> Reading fails ParseError {
   (numeral, symbol) = scanning.split_off_symbol(text)
   written = scanning.split_numeral(numeral) else fail :bad_number
   if symbol.is_empty() { fail :missing_unit }
-  (prefix, unit) = units.read_symbol(symbol) else fail :unknown_unit(symbol)
+
+  // The SI's meaning comes first, or "5 MV" wouldn't read back as the megavolts it was written for.
+  (prefix, unit) = units.read_symbol(symbol) else read_capitals(symbol)
 
   Reading { number: read_number(written, prefix), prefix, unit }
+}
+
+// Capitals with several meanings are refused. A guess at "MOHM" could be a billion times too large.
+fn read_capitals(symbol: Str) -> (Prefix, Unit) fails ParseError {
+  match units.meanings_in_capitals(symbol) {
+    [] => fail :unknown_unit(symbol)
+    [meaning] => meaning
+    else => fail :ambiguous_unit(symbol)
+  }
 }
 
 // The number that's written under a prefix, if it's within the limits on digits and size.

@@ -37,7 +37,7 @@ test "a malformed number is refused" {
 test "a unit is never guessed" {
   expect parse(each("4.70", "4.70 ", "1E3")) fails :missing_unit
 
-  symbol = each("k", "KΩ", "v", "xV", "k Ω", "k7Ω", "000 V", "V DC", "E V", "°C")
+  symbol = each("k", "Kohm", "v", "xV", "k Ω", "k7Ω", "000 V", "V DC", "E V", "°C")
   expect parse("4 {symbol}") fails :unknown_unit(symbol)
 }
 
@@ -69,7 +69,8 @@ test "the range is 1E-32000 to 1E32000, with the prefix counted" {
 }
 
 test "a refusal names the symbol that wasn't known" {
-  expect "{ParseError.unknown_unit("KΩ")}" == "\"KΩ\" isn't a known unit, with or without a prefix"
+  expect "{ParseError.unknown_unit("VDC")}"
+    == "\"VDC\" isn't a known unit, with or without a prefix"
 }
 
 fn rescaled(text: Str, prefix: Prefix) -> (Text, Text) {
@@ -225,6 +226,59 @@ test "a difference that doesn't fit in a reading is refused" {
 
 test "readings in different units can't be subtracted" {
   expect difference("1 V", "1 A") fails DifferentUnits { left: :volt, right: :ampere }
+}
+
+fn written(text: Str) -> Text { parse(text).text() }
+
+test written {
+  "4.70 KOHM"   => "4.70 kΩ"
+  "4.70KΩ"      => "4.70 kΩ"
+  "50.000 HZ"   => "50.000 Hz"
+  "-12.50 UA"   => "-12.50 µA"
+  "100 NF"      => "100 nF"
+  "3.3 KV"      => "3.3 kV"
+  "1.20 KWH"    => "1.20 kWh"
+  "101.325 KPA" => "101.325 kPa"
+  "-0.00 UV"    => "-0.00 µV"
+  "4.7M"        => "4.7 m"
+  "4.7G"        => "4.7 g"
+  "2EHZ"        => "2 EHz"
+  "2E3EEV"      => "2E3 EeV"
+}
+
+test "a reading from capitals is formatted, compared and subtracted like any other" {
+  ohms = each("4.70 KOHM", "4.70KΩ")
+  expect parse(ohms).digits() == 3 and compared(ohms, "4700 Ω") == :equal
+  expect formatted("+4.74700000E+03 OHM") == "4.74700000 kΩ"
+  expect formatted("1.5E-3KHZ") == "1.5 Hz"
+  expect parse("2.45 GHZ").format(digits: 2) == "2.4 GHz"
+  expect difference("1.0002 KHZ", "1000 Hz") == "0.0002 kHz"
+  expect compared("1 KHZ", "1 KV") fails DifferentUnits { left: :hertz, right: :volt }
+}
+
+test "a symbol with a small letter isn't in capitals" {
+  symbol = each("Kohm", "hz", "kHZ", "uv", "KHz", "kOHM", "\u{b5}OHM", "\u{3bc}HZ", "K\u{3c9}")
+  expect parse("4.7 {symbol}") fails :unknown_unit(symbol)
+}
+
+test "capitals bring no new unit or prefix" {
+  symbol = each("VDC", "OHMS", "KKV", "XV", "U", "PPM", "DB", "K OHM", "\u{39c}A")
+  expect parse("4.7 {symbol}") fails :unknown_unit(symbol)
+}
+
+test "capitals with two meanings are refused, and the refusal names both" {
+  symbol = each("MOHM", "MHZ", "MM", "MAH", "MPA", "US", "NS", "AH", "DAH")
+  expect parse("1 {symbol}") fails :ambiguous_unit(symbol)
+  expect "{ParseError.ambiguous_unit("MOHM")}"
+    == "\"MOHM\" could be mΩ or MΩ, and its capitals don't say which"
+}
+
+test "capitals that are one of the SI's symbols keep that meaning" {
+  expect parts("5 MV") == ("5E6", 1, :mega, :volt)
+  expect parts("5 MΩ") == ("5E6", 1, :mega, :ohm)
+  expect parts("5 PF") == ("5E15", 1, :peta, :farad)
+  expect parts("5 PA") == ("5E15", 1, :peta, :ampere)
+  expect parts("5 S") == ("5E0", 1, :base, :siemens)
 }
 
 fn as_float(text: Str) -> F64 { to_float_lossy(parse(text)) }

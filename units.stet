@@ -70,8 +70,8 @@ pub fn Prefix.is_spelled(self, text: Str) -> Bool {
   text == @symbol or (self == :micro and (text == "\u{3bc}" or text == "u"))
 }
 
-// Reads a symbol such as "kΩ". No symbol can be split in two ways, so the first match is the only
-// one.
+// Reads a symbol in the SI's own case, such as "kΩ". No such symbol can be split in two ways, so
+// the first match is the only one.
 pub fn read_symbol(symbol: Str) -> (Prefix, Unit)? {
   claim if result is some((prefix, unit)) { spells(symbol, prefix, unit) }
   claim every prefix: Prefix, unit: Unit {

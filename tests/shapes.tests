@@ -55,14 +55,18 @@ fn WrittenExponent.text(self) -> Text {
   "{letter}{sign}{"0".repeat(@zeros)}{@value.power().abs()}"
 }
 
-fn Shape.text(self) -> Text {
+fn Shape.symbol(self) -> Text {
+  prefixes = spellings.of_prefix(@prefix)
+  units = spellings.of_unit(@unit)
+  prefixes[@spelling % prefixes.size] + units[@spelling % units.size]
+}
+
+fn Shape.text(self) -> Text { @with_symbol(@symbol()) }
+
+fn Shape.with_symbol(self, symbol: Str) -> Text {
   point = if @fraction is none { "" } else { "." }
   exponent = @exponent?.text() else ""
   number = "{@sign.text}{@whole_text()}{point}{@fraction_text()}{exponent}"
-
-  prefixes = spellings.of_prefix(@prefix)
-  units = spellings.of_unit(@unit)
-  symbol = prefixes[@spelling % prefixes.size] + units[@spelling % units.size]
   "{@before.text}{number}{@between.text}{symbol}{@after.text}"
 }
 
@@ -83,6 +87,22 @@ test "a reading of any shape holds what was written, and is formatted with its d
     expect parsed.prefix() == shape.prefix
     expect digits_shown(parsed.format()) == significant
     expect contents(reading.parse(parsed.format())) == contents(parsed)
+  }
+}
+
+// All that a caller can learn from reading a text.
+fn outcome(text: Str) -> Text {
+  parsed = reading.parse(text) catch e { return "refused, since {e}" }
+  "{parsed} {contents(parsed)} {parsed.prefix()}"
+}
+
+test "capitals make no difference to a number of any shape" (shape: Shape) {
+  capitals = spellings.in_capitals(shape.symbol())
+  if spellings.meanings(capitals) is [(prefix, unit)] {
+    expect outcome(shape.with_symbol(capitals))
+      == outcome(shape.with_symbol("{prefix.symbol}{unit.symbol}"))
+  } else {
+    expect reading.parse(shape.with_symbol(capitals)) fails _
   }
 }
 

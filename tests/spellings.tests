@@ -80,3 +80,14 @@ pub fn symbols() -> List<Symbol> {
 
   all
 }
+
+// What a text may mean: the symbol that it spells, or else every one that it's the capitals of.
+pub fn meanings(text: Str) -> List<(Prefix, Unit)> {
+  var found = List<(Prefix, Unit)>()
+  for symbol in symbols() {
+    if symbol.text == text { return [(symbol.prefix, symbol.unit)] }
+    if in_capitals(symbol.text) == text { found.push_unique((symbol.prefix, symbol.unit)) }
+  }
+
+  found
+}
