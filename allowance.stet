@@ -8,9 +8,9 @@ import ./scanning
 import ./sum { Sum }
 
 // A share is so many parts in 10^`places` of the nominal's size.
-table Ratio | symbol: Str | places: Int {
-  percent   | "%"         | 2
-  ppm       | "ppm"       | 6
+table Ratio | symbol: Str | capitals: Str | places: Int {
+  percent   | "%"         | "%"           | 2
+  ppm       | "ppm"       | "PPM"         | 6
 }
 
 type Term = fixed(Reading) | share(Number, Ratio)
@@ -87,7 +87,8 @@ fn parse_term(text: Str, unit: Unit) -> Term fails AllowanceError | DifferentUni
   if numeral.starts_with("+") or numeral.starts_with("-") { fail AllowanceError.signed_term }
   if symbol.bytes.find_in(ascii_set("(+)")) is not none { fail AllowanceError.bad_parentheses }
 
-  if Ratio.all.first_where(ratio => ratio.symbol == symbol) is some(ratio) {
+  if Ratio.all.first_where(ratio => ratio.symbol == symbol or ratio.capitals == symbol)
+      is some(ratio) {
     written = scanning.split_numeral(numeral) else fail AllowanceError.bad_term(:bad_number)
     number = reading.read_number(written, :base) catch e { fail AllowanceError.bad_term(e) }
     return :share(number, ratio)

@@ -23,6 +23,7 @@ test "a tolerance starts with a reading" {
   expect parse(each("5 ± 1 V", "5+/-1 V")) fails FormError.bad_nominal(:missing_unit)
   expect parse("5 % ± 1 %") fails FormError.bad_nominal(:unknown_unit("%"))
   expect parse("5 ppm ± 1 %") fails FormError.bad_nominal(:unknown_unit("ppm"))
+  expect parse("5 PPM ± 1 %") fails FormError.bad_nominal(:unknown_unit("PPM"))
   expect parse(each("5 V -1 %", "5 V -1 % / +2 %")) fails FormError.bad_nominal(:unknown_unit(_))
 }
 
@@ -73,7 +74,7 @@ test "a term is a reading, or a number and a plain % or ppm" {
   number = each("2E32000", "0E-32001")
   expect parse("0 V ± {number} ppm") fails AllowanceError.bad_term(:out_of_range)
 
-  symbol = each("k%", "mppm", "PPM", "ppb", "% V", "% / -1 %", "% ± 1 %", "% - 2 mV")
+  symbol = each("k%", "mppm", "KPPM", "Ppm", "ppb", "% V", "% / -1 %", "% ± 1 %", "% - 2 mV")
   expect parse("5 V ± 1 {symbol}") fails AllowanceError.bad_term(:unknown_unit(symbol))
 }
 
@@ -197,4 +198,26 @@ test "there's no sheet if the display could never be within" {
 test "there's no sheet if either limit doesn't fit in a reading" {
   expect sheet(each("9 V ± 1 V", "-9 V ± 1 V"), "1E-37 V") fails DoesNotFit {}
   expect sheet("1E32000 V ± 0 V", "1E-32000 V") fails DoesNotFit {}
+}
+
+test "a tolerance in capitals is like any other" {
+  text = "10 KOHM+/-(35 PPM+0.05 OHM)"
+  expect written(text) == "10 kΩ ± (35 ppm + 0.05 Ω)"
+  expect limits_of(text) == ("9.9996 kΩ", "10.0004 kΩ")
+  expect parse(text).verdict(reading.parse("10000.4 OHM")) == :within
+  expect parse(text).verdict(reading.parse("10.00041 KOHM")) == :too_high
+  expect sheet(text, "0.01 OHM") == ("9.99960 kΩ", "10.00040 kΩ")
+  expect parse("1 KHZ ± 1 UA") fails DifferentUnits { left: :ampere, right: :hertz }
+}
+
+test "each symbol of a tolerance is read by itself" {
+  expect written("100 UF +80 % / -20000 nF") == "100 µF +80 % / -20000 nF"
+  expect limits_of("100 UF +80 % / -20000 nF") == ("80 µF", "180 µF")
+  expect written("1 kHz ± (1 PPM + 2 ppm + 3 HZ)") == "1 kHz ± (1 ppm + 2 ppm + 3 Hz)"
+  expect written("100 NF ± 5 PF") == "100 nF ± 5 PF"
+}
+
+test "capitals with two meanings are refused in a tolerance too" {
+  expect parse("10 MOHM ± 1 %") fails FormError.bad_nominal(:ambiguous_unit("MOHM"))
+  expect parse("10 OHM ± 5 MOHM") fails AllowanceError.bad_term(:ambiguous_unit("MOHM"))
 }

@@ -22,6 +22,7 @@ fn outcome(text: Str) -> Text {
 fn main() {
   many = 1_000_000
   Console.print(outcome("1 V ± ({"1ppm+".repeat(many)}0V)"))
+  Console.print(outcome("1 KOHM ± ({"1PPM+1UOHM+".repeat(many / 2)}0OHM)"))
   Console.print(outcome("1 V ± ({"1E31000V+1E-32000V+".repeat(many / 2)}0V)"))
   Console.print(outcome("1E-32000 V ± ({"1E32000%+1E-32000%+".repeat(many / 2)}0V)"))
 
@@ -34,18 +35,20 @@ fn main() {
 
   gap = " ".repeat(many)
   Console.print(outcome("{gap}1{gap}V{gap}±{gap}({gap}{"0".repeat(many)}1{gap}%{gap}){gap}"))
-  for mark in ["(", "+", "±", "/", "E+", "9"] { Console.print(outcome("1 V ± {mark.repeat(many)}%")) }
+  for mark in ["(", "+", "±", "/", "E+", "9", "K"] { Console.print(outcome("1 V ± {mark.repeat(many)}%")) }
 }
 END
 
 cat > expected.txt <<'END'
 0 V to 2 V
+0.4995 kΩ to 1.5005 kΩ
 no fit
 no fit
 0E31000 V to 2E31000 V
 1E-32000 V to 1E31000 V
 no fit
 0.99 V to 1.01 V
+bad
 bad
 bad
 bad
