@@ -105,11 +105,93 @@ pub spec fn spells(symbol: [u8], prefix: Prefix, unit: Unit) -> Bool {
   }
 }
 
-// No symbol has two meanings.
+// No symbol spells two things.
 pub proof fn has_one_meaning(symbol: [u8], a: Prefix, x: Unit, b: Prefix, y: Unit) {
   about spells(symbol, a, x), spells(symbol, b, y)
 
   claim if spells(symbol, a, x) and spells(symbol, b, y) { a == b and x == y }
+}
+
+// Every way to write a unit in capitals.
+pub spec fn capitalizes_unit(text: [u8], unit: Unit) -> Bool {
+  match unit {
+    :volt => text == "V"
+    :ampere => text == "A"
+    :ohm => text == "\u{3a9}" or text == "\u{2126}" or text == "OHM"
+    :farad => text == "F"
+    :henry => text == "H"
+    :siemens => text == "S"
+    :coulomb => text == "C"
+    :watt => text == "W"
+    :volt_ampere => text == "VA"
+    :watt_hour => text == "WH"
+    :ampere_hour => text == "AH"
+    :joule => text == "J"
+    :electronvolt => text == "EV"
+    :tesla => text == "T"
+    :weber => text == "WB"
+    :hertz => text == "HZ"
+    :second => text == "S"
+    :meter => text == "M"
+    :gram => text == "G"
+    :newton => text == "N"
+    :pascal => text == "PA"
+    :kelvin => text == "K"
+  }
+}
+
+// How each prefix is written in capitals.
+pub spec fn capitalizes_prefix(text: [u8], prefix: Prefix) -> Bool {
+  match prefix {
+    :quecto => text == "Q"
+    :ronto => text == "R"
+    :yocto => text == "Y"
+    :zepto => text == "Z"
+    :atto => text == "A"
+    :femto => text == "F"
+    :pico => text == "P"
+    :nano => text == "N"
+    :micro => text == "U"
+    :milli => text == "M"
+    :centi => text == "C"
+    :deci => text == "D"
+    :base => text == ""
+    :deca => text == "DA"
+    :hecto => text == "H"
+    :kilo => text == "K"
+    :mega => text == "M"
+    :giga => text == "G"
+    :tera => text == "T"
+    :peta => text == "P"
+    :exa => text == "E"
+    :zetta => text == "Z"
+    :yotta => text == "Y"
+    :ronna => text == "R"
+    :quetta => text == "Q"
+  }
+}
+
+// Whether the whole of `symbol` is this prefix followed by this unit, both in capitals.
+pub spec fn capitalizes(symbol: [u8], prefix: Prefix, unit: Unit) -> Bool {
+  any at in 0..=symbol.size {
+    capitalizes_prefix(symbol[..at], prefix) and capitalizes_unit(symbol[at..], unit)
+  }
+}
+
+// Whether `symbol` is this prefix and unit in capitals, and no others.
+spec fn is_only_capitals_of(symbol: [u8], prefix: Prefix, unit: Unit) -> Bool {
+  capitalizes(symbol, prefix, unit) and every a: Prefix, x: Unit {
+    if capitalizes(symbol, a, x) { a == prefix and x == unit }
+  }
+}
+
+// Whether `symbol` is read as this prefix and unit. Capitals only count if it spells nothing.
+pub spec fn means(symbol: [u8], prefix: Prefix, unit: Unit) -> Bool {
+  opaque
+
+  spells(symbol, prefix, unit)
+    or (is_only_capitals_of(symbol, prefix, unit)
+      and every a: Prefix, x: Unit { not spells(symbol, a, x) })
 }
 
 // What a written number says, which is ±mantissa × 10^exponent. The mantissa has every digit that
@@ -174,5 +256,5 @@ pub spec fn is_reading(text: Str, size: Int, number: Numeral, prefix: Prefix, un
   0 <= size <= trimmed.size
     and trimmed.is_boundary(size)
     and numeral(trimmed[..size]) == number
-    and spells(unicode.trim(trimmed[size..]), prefix, unit)
+    and means(unicode.trim(trimmed[size..]), prefix, unit)
 }

@@ -78,20 +78,28 @@ pub fn parse(text: Str) -> Reading fails ParseError {
   (numeral, symbol) = scanning.split_off_symbol(text)
   written = scanning.split_numeral(numeral) else fail :bad_number
   if symbol.is_empty() { fail :missing_unit }
-
-  // The SI's meaning comes first, or "5 MV" wouldn't read back as the megavolts it was written for.
-  (prefix, unit) = units.read_symbol(symbol) else read_capitals(symbol)
+  (prefix, unit) = meaning_of(symbol)
 
   Reading { number: read_number(written, prefix), prefix, unit }
 }
 
-// Capitals with several meanings are refused. A guess at "MOHM" could be a billion times too large.
-fn read_capitals(symbol: Str) -> (Prefix, Unit) fails ParseError {
-  match units.meanings_in_capitals(symbol) {
-    [] => fail :unknown_unit(symbol)
-    [meaning] => meaning
-    else => fail :ambiguous_unit(symbol)
+fn meaning_of(symbol: Str) -> (Prefix, Unit) fails ParseError {
+  claim if succeeds { grammar.means(symbol, result.0, result.1) }
+  claim every prefix: Prefix, unit: Unit {
+    if grammar.means(symbol, prefix, unit) { succeeds and result == (prefix, unit) }
   }
+
+  // The SI's meaning comes first, or "5 MV" wouldn't read back as the megavolts it was written for.
+  if units.read_symbol(symbol) is some(meaning) { return meaning }
+
+  meanings = units.meanings_in_capitals(symbol)
+  if meanings.is_empty() { fail :unknown_unit(symbol) }
+  prove grammar.capitalizes(symbol, meanings[0].0, meanings[0].1)
+  prove if meanings.size > 1 { grammar.capitalizes(symbol, meanings[1].0, meanings[1].1) }
+
+  // A guess at "MOHM" could be wrong by a factor of a billion.
+  if meanings.size > 1 { fail :ambiguous_unit(symbol) }
+  meanings[0]
 }
 
 // The number that's written under a prefix, if it's within the limits on digits and size.

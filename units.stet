@@ -1,7 +1,9 @@
 // The units and the SI prefixes, and how they're spelled. Case matters, since mW isn't MW, so a
 // symbol that's been written in capitals may have several meanings.
 
-import ./grammar { spells, spells_prefix, spells_unit }
+import ./grammar {
+  capitalizes, capitalizes_prefix, capitalizes_unit, spells, spells_prefix, spells_unit,
+}
 
 pub table Unit | symbol: Str {
   volt         | "V"
@@ -90,20 +92,40 @@ pub fn read_symbol(symbol: Str) -> (Prefix, Unit)? {
 
 // Ω is a capital already, so both of its characters stay as they are.
 fn Unit.is_in_capitals(self, text: Str) -> Bool {
+  claim result == capitalizes_unit(text, self)
+
   text == @symbol.upper_ascii() or (self == :ohm and (text == "\u{2126}" or text == "OHM"))
 }
 
 fn Prefix.capitals(self) -> Text {
+  claim capitalizes_prefix(result, self)
+
   if self == :micro { "U" } else { @symbol.upper_ascii() }
 }
 
 // Every prefix and unit that's written as `symbol` in capitals. "KHZ" can only be kHz, but "MHZ" is
 // both mHz and MHz.
 pub fn meanings_in_capitals(symbol: Str) -> List<(Prefix, Unit)> {
+  claim every p: Prefix, u: Unit { result.has((p, u)) == capitalizes(symbol, p, u) }
+  claim every at in 1..result.size { result[at] != result[0] }
+
   var meanings = List<(Prefix, Unit)>()
-  for prefix in Prefix.all {
+  for row, prefix in Prefix.all {
+    invariant every p: Prefix, u: Unit {
+      meanings.has((p, u)) == (Int(p) < row and capitalizes(symbol, p, u))
+    }
+
+    invariant every at in 1..meanings.size { meanings[at] != meanings[0] }
+
     rest = symbol.strip_prefix(prefix.capitals()) else continue
-    for unit in Unit.all {
+    for column, unit in Unit.all {
+      invariant every p: Prefix, u: Unit {
+        meanings.has((p, u))
+          == ((Int(p) < row or (p == prefix and Int(u) < column)) and capitalizes(symbol, p, u))
+      }
+
+      invariant every at in 1..meanings.size { meanings[at] != meanings[0] }
+
       if unit.is_in_capitals(rest) { meanings.push((prefix, unit)) }
     }
   }

@@ -61,7 +61,7 @@ spec fn ends_a_run(rest: [u8]) -> Bool {
 }
 
 proof fn symbol_ends_the_run(rest: Str, prefix: Prefix, unit: Unit) {
-  require grammar.spells(unicode.trim(rest), prefix, unit)
+  require grammar.means(unicode.trim(rest), prefix, unit)
 
   claim ends_a_run(rest)
 
