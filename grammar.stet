@@ -194,6 +194,15 @@ pub spec fn means(symbol: [u8], prefix: Prefix, unit: Unit) -> Bool {
       and every a: Prefix, x: Unit { not spells(symbol, a, x) })
 }
 
+// A symbol that has a small letter, of which µ is one, only means what it spells.
+pub proof fn small_letters_keep_their_meaning(symbol: [u8], prefix: Prefix, unit: Unit) {
+  require symbol.any(byte => 'a' <= byte <= 'z')
+    or symbol.contains("\u{b5}")
+    or symbol.contains("\u{3bc}")
+
+  claim means(symbol, prefix, unit) == spells(symbol, prefix, unit)
+}
+
 // What a written number says, which is ±mantissa × 10^exponent. The mantissa has every digit that
 // was written, so "4.70" is 470 and -2, and "4.7" is 47 and -1.
 pub spec data Numeral { is_negative: Bool, mantissa: Int, exponent: Int }

@@ -1,9 +1,11 @@
 // The rules that take several calls to state. They see a reading only as its users do, or by its
 // exact value.
 
+import ./grammar { Numeral }
 import ./mantissa as mantissas
 import ./number as numbers
-import ./reading { Precision, Prefix, Reading }
+import ./reading { Precision, Prefix, Reading, Unit }
+import ./scanning
 import ./tolerance { Tolerance }
 
 // Whether two readings have the same sign, significant digits, value and unit.
@@ -80,6 +82,43 @@ pub proof fn format_needs_no_exponent(measured: Reading, digits: Precision) {
   claim if shown.mantissa().value() > 0 and -30 <= shown.exponent() + shown.digits() - 1 < 30 {
     measured.format(digits) == "{shown.plain_number()} {shown.prefix().symbol}{shown.unit().symbol}"
   }
+}
+
+// Two texts that say the same thing give the very same reading, whether or not either is in
+// capitals. So no later call can tell them apart.
+pub proof fn capitals_make_no_difference(
+  a: Str,
+  a_size: Int,
+  b: Str,
+  b_size: Int,
+  number: Numeral,
+  prefix: Prefix,
+  unit: Unit,
+) {
+  require grammar.is_reading(a, a_size, number, prefix, unit)
+  require grammar.is_reading(b, b_size, number, prefix, unit)
+
+  claim if reading.parse(a) returns first { reading.parse(b) == first }
+
+  if reading.parse(a) returns first and reading.parse(b) returns second {
+    mantissas.is_written_with_its_digits(first.mantissa().value(), first.digits())
+    mantissas.is_written_with_its_digits(second.mantissa().value(), second.digits())
+    prove first.mantissa().value() == second.mantissa().value()
+    prove first.mantissa() == second.mantissa()
+    prove is_same(first, second)
+  }
+}
+
+// Whatever a meter meant by its capitals, it's never taken for something else. The one exception is
+// a symbol such as "MV", which is also the SI's spelling of what it's taken for.
+pub proof fn capitals_are_never_guessed(text: Str, prefix: Prefix, unit: Unit) {
+  spec symbol = scanning.split_off_symbol(text).1
+  claim if grammar.capitalizes(symbol, prefix, unit) and reading.parse(text) returns taken {
+    (taken.prefix() == prefix and taken.unit() == unit)
+      or grammar.spells(symbol, taken.prefix(), taken.unit())
+  }
+
+  scanning.cuts_after_numeral(text)
 }
 
 // A part that's just what it should be is never failed, and nor is one that's right on a limit.
