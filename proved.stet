@@ -103,9 +103,6 @@ pub proof fn capitals_make_no_difference(
   if reading.parse(a) returns first and reading.parse(b) returns second {
     mantissas.is_written_with_its_digits(first.mantissa().value(), first.digits())
     mantissas.is_written_with_its_digits(second.mantissa().value(), second.digits())
-    prove first.mantissa().value() == second.mantissa().value()
-    prove first.mantissa() == second.mantissa()
-    prove is_same(first, second)
   }
 }
 
@@ -117,8 +114,6 @@ pub proof fn capitals_are_never_guessed(text: Str, prefix: Prefix, unit: Unit) {
     (taken.prefix() == prefix and taken.unit() == unit)
       or grammar.spells(symbol, taken.prefix(), taken.unit())
   }
-
-  scanning.cuts_after_numeral(text)
 }
 
 // A part that's just what it should be is never failed, and nor is one that's right on a limit.

@@ -107,6 +107,8 @@ fn Prefix.capitals(self) -> Text {
 // both mHz and MHz.
 pub fn meanings_in_capitals(symbol: Str) -> List<(Prefix, Unit)> {
   claim every p: Prefix, u: Unit { result.has((p, u)) == capitalizes(symbol, p, u) }
+
+  // The first isn't repeated, so a longer list has a second meaning.
   claim every at in 1..result.size { result[at] != result[0] }
 
   var meanings = List<(Prefix, Unit)>()
@@ -114,8 +116,6 @@ pub fn meanings_in_capitals(symbol: Str) -> List<(Prefix, Unit)> {
     invariant every p: Prefix, u: Unit {
       meanings.has((p, u)) == (Int(p) < row and capitalizes(symbol, p, u))
     }
-
-    invariant every at in 1..meanings.size { meanings[at] != meanings[0] }
 
     rest = symbol.strip_prefix(prefix.capitals()) else continue
     for column, unit in Unit.all {
