@@ -221,3 +221,35 @@ test "capitals with two meanings are refused in a tolerance too" {
   expect parse("10 MOHM ± 1 %") fails FormError.bad_nominal(:ambiguous_unit("MOHM"))
   expect parse("10 OHM ± 5 MOHM") fails AllowanceError.bad_term(:ambiguous_unit("MOHM"))
 }
+
+test "a term like 5 MV is refused if it's greater than the nominal's size" {
+  text = each(
+    "10 V +/- (35 PPM + 5 MV)",
+    "1.000 A +/- 2 MA",
+    "100 NF ± 5 PF",
+    "0 V ± 5 MV",
+    "10 V +1 % / -5 MV",
+    "1 V ± 5 ZV",
+    "100 Ω ± 5 Mohm",
+    "1 MΩ ± 1.000001 MΩ",
+  )
+  expect parse(text) fails _
+}
+
+test "any other term is read, however large it is" {
+  expect limits_of("10 MΩ ± 0.1 MΩ") == ("9.9 MΩ", "10.1 MΩ")
+  expect limits_of("500 kΩ ± 0.01 MΩ") == ("490 kΩ", "510 kΩ")
+  expect limits_of("-2 MV ± 2 MV") == ("-4 MV", "0 MV")
+  expect limits_of("1 MW +(1 MW + 1 MW) / -0 W") == ("1 MW", "3 MW")
+  expect limits_of("0 V ± 0 MV") == ("0 V", "0 V")
+  expect limits_of("0 Hz ± 1 MHz") == ("-1000000 Hz", "1000000 Hz")
+  expect limits_of("1 Ω +1 GΩ / -0 Ω") == ("1 Ω", "1000000001 Ω")
+  expect limits_of("10 V ± 5E6 V") == ("-4999990 V", "5000010 V")
+}
+
+test "an exponent says milli in capitals, and a reading in MV is still megavolts" {
+  text = "10 V +/- (35 PPM + 5E-3 V)"
+  expect limits_of(text) == ("9.99465 V", "10.00535 V")
+  expect parse(text).verdict(reading.parse("500 V")) == :too_high
+  expect reading.parse("5 MV").compare(reading.parse("5000 kV")) == :equal
+}
