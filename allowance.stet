@@ -1,6 +1,7 @@
 // How far a reading may be from its nominal on one side, such as "1 %" or "(35 ppm + 50 µV)".
 
 import unicode
+import ./grammar
 import ./notation
 import ./number { Number, Place, exact }
 import ./reading { DifferentUnits, ParseError, Reading, Unit }
@@ -23,6 +24,19 @@ spec fn Term.has_minus(self) -> Bool {
   match self {
     :fixed(amount) => amount.is_negative()
     :share(parts, _) => parts.is_negative
+  }
+}
+
+// Whether no term that may have meant a smaller prefix is greater than the nominal's size.
+pub spec fn Allowance.is_plausible(self, nominal: Number) -> Bool {
+  every term in @terms { term.is_plausible(nominal) }
+}
+
+spec fn Term.is_plausible(self, nominal: Number) -> Bool {
+  if self is :fixed(amount) and grammar.may_mean_less(amount.prefix(), amount.unit()) {
+    amount.number.value() <= nominal.value().abs()
+  } else {
+    true
   }
 }
 

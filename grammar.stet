@@ -203,6 +203,14 @@ pub proof fn small_letters_keep_their_meaning(symbol: [u8], prefix: Prefix, unit
   claim means(symbol, prefix, unit) == spells(symbol, prefix, unit)
 }
 
+// Whether this prefix and unit are written just as a smaller prefix would be in capitals, as MV is
+// for mV.
+pub spec fn may_mean_less(prefix: Prefix, unit: Unit) -> Bool {
+  capitalizes_unit(unit.symbol, unit) and any smaller: Prefix {
+    si_power(smaller) < si_power(prefix) and capitalizes_prefix(prefix.symbol, smaller)
+  }
+}
+
 // What a written number says, which is ±mantissa × 10^exponent. The mantissa has every digit that
 // was written, so "4.70" is 470 and -2, and "4.7" is 47 and -1.
 pub spec data Numeral { is_negative: Bool, mantissa: Int, exponent: Int }
