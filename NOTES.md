@@ -1,10 +1,7 @@
 # Notes
 
 ## Open questions about the spec
-The ticket on capitals reads a symbol as "the prefix and the unit that it stands for", but some stand for more than one.
-
-1. Should "MOHM" (mΩ or MΩ), "MHZ" (mHz or MHz), "MM", "US" (µS or µs), "AH" (aH or Ah) and their like be read? They're refused, since choosing would be a guess (rule 4), and a wrong one can be off by a factor of a billion. Reading them would take a rule from the owner, or a way for a caller to say what the meter means.
-2. Should "MV", "MA", "PF", "PA", "S" and the other capitals that are already the SI's symbols ever mean mV, mA, pF, Pa or s? They keep the SI's meaning, since that's how such readings are written, and they have to read back (rule 1). So from a meter with only capitals, "5 MV" is still megavolts, and "100 NF ± 5 PF" allows 5 petafarads. README.md warns of this.
+None.
 
 ## Rules that must always hold
 1. A reading that I write at its own precision has the digits that I read, under a normalized prefix, and reads back the same.
@@ -18,6 +15,7 @@ The ticket on capitals reads a symbol as "the prefix and the unit that it stands
 9. An error, added to what I subtracted, gives back exactly the first value.
 10. Capitals make no difference to my number. Its sign and its significant digits are the ones that I typed.
 11. Once it's read, my reading from capitals is like any other. It's written with the SI's symbols, and is compared, subtracted and judged just as if I'd typed it with them.
+12. No tolerance that's accepted has a term like "5 MV" that's greater than its nominal's size, and each still reads back as it's written.
 
 ## Other rules that a user would notice
 - No zero is added to a measured value, even if more digits are asked for. So 230 V at two digits is "0.23 kV", and 47 V at one is "0.05 kV". Limits aren't measured, and do get zeros.

@@ -3,10 +3,11 @@
 import unicode
 import ./grammar
 import ./notation
-import ./number { Number, Place, exact }
-import ./reading { DifferentUnits, ParseError, Reading, Unit }
+import ./number as numbers { Number, Place, exact }
+import ./reading { DifferentUnits, ParseError, Reading }
 import ./scanning
 import ./sum { Sum }
+import ./units
 
 // A share is so many parts in 10^`places` of the nominal's size.
 table Ratio | symbol: Str | capitals: Str | places: Int {
@@ -60,7 +61,12 @@ spec fn Term.value(self, nominal: Number) -> Int {
   }
 }
 
-pub type AllowanceError = missing_term | signed_term | bad_term(ParseError) | bad_parentheses
+pub type AllowanceError =
+  | missing_term
+  | signed_term
+  | bad_term(ParseError)
+  | bad_parentheses
+  | doubtful_prefix(Text)
 
 AllowanceError is Shown {
   fn text(self) -> Text {
@@ -71,14 +77,20 @@ AllowanceError is Shown {
         "a term has to be a reading, or a number and a plain % or ppm: {problem}"
       :bad_parentheses =>
         "an allowance has to be one term, or terms joined by + in one pair of parentheses"
+      :doubtful_prefix(symbol) =>
+        "a term in \"{symbol}\" is greater than the nominal's size, so it may mean a smaller "
+          + "prefix: write that prefix, or else an exponent and no prefix"
     }
   }
 }
 
-// Reads one term, or several that are joined by "+" in parentheses, for a nominal in `unit`.
-pub fn Allowance.parse(text: Str, unit: Unit) -> Allowance fails AllowanceError | DifferentUnits {
+// Reads one term, or several that are joined by "+" in parentheses.
+pub fn Allowance.parse(text: Str, nominal: Reading) -> Allowance
+    fails AllowanceError | DifferentUnits {
+  claim if succeeds { result.is_plausible(nominal.number) }
+
   trimmed = unicode.trim(text)
-  opened = trimmed.strip_prefix("(") else return Allowance { terms: [parse_term(trimmed, unit)] }
+  opened = trimmed.strip_prefix("(") else return Allowance { terms: [parse_term(trimmed, nominal)] }
   var rest = opened.strip_suffix(")") else fail AllowanceError.bad_parentheses
 
   var terms = List<Term>()
@@ -86,15 +98,16 @@ pub fn Allowance.parse(text: Str, unit: Unit) -> Allowance fails AllowanceError 
     decreases rest.size
 
     (first, after) = scanning.split_at_plus(rest)
-    terms.push(parse_term(first, unit))
+    terms.push(parse_term(first, nominal))
     if after.is_empty() { return Allowance { terms } }
     rest = after.strip_prefix("+") else fail AllowanceError.bad_parentheses
   }
 }
 
-fn parse_term(text: Str, unit: Unit) -> Term fails AllowanceError | DifferentUnits {
+fn parse_term(text: Str, nominal: Reading) -> Term fails AllowanceError | DifferentUnits {
   claim if succeeds { not result.has_minus() }
-  claim if succeeds and result is :fixed(amount) { amount.unit() == unit }
+  claim if succeeds { result.is_plausible(nominal.number) }
+  claim if succeeds and result is :fixed(amount) { amount.unit() == nominal.unit() }
 
   (numeral, symbol) = scanning.split_off_symbol(text)
   if numeral.is_empty() and symbol.is_empty() { fail AllowanceError.missing_term }
@@ -109,7 +122,17 @@ fn parse_term(text: Str, unit: Unit) -> Term fails AllowanceError | DifferentUni
   }
 
   amount = reading.parse(text) catch e { fail AllowanceError.bad_term(e) }
-  if amount.unit() != unit { fail DifferentUnits { left: amount.unit(), right: unit } }
+  if amount.unit() != nominal.unit() {
+    fail DifferentUnits { left: amount.unit(), right: nominal.unit() }
+  }
+
+  // If "10 V ± 5 MV" was written for millivolts, taking it at its word would pass 500 V.
+  proof numbers.size_order_is_by_value(nominal.number, amount.number)
+  if units.may_mean_less(amount.prefix(), amount.unit())
+      and numbers.is_nearer_zero(nominal.number, amount.number) {
+    fail AllowanceError.doubtful_prefix(symbol)
+  }
+
   :fixed(amount)
 }
 

@@ -222,7 +222,7 @@ pub fn Number.is_below(self, other: Number) -> Bool {
 
 // Giving both the same exponent could overflow, so that's only done once they're known to start at
 // the same place.
-fn is_nearer_zero(a: Number, b: Number) -> Bool {
+pub fn is_nearer_zero(a: Number, b: Number) -> Bool {
   spec lowest = min(a.exponent, b.exponent)
   claim result == (a.count_of(lowest).abs() < b.count_of(lowest).abs())
 

@@ -7,7 +7,7 @@ must not panic
 import unicode
 import ./allowance as allowances { Allowance, Side }
 import ./number as numbers { Number, exact }
-import ./reading { DifferentUnits, DoesNotFit, ParseError, Reading, Unit }
+import ./reading { DifferentUnits, DoesNotFit, ParseError, Reading }
 import ./scanning
 
 pub type Tolerance { nominal: Reading, sides: Sides, limits: Limits }
@@ -70,7 +70,7 @@ pub fn parse(text: Str) -> Tolerance
 
   (front, rest) = scanning.split_at_plus(text)
   nominal = reading.parse(front) catch e { fail FormError.bad_nominal(e) }
-  sides = parse_sides(rest, nominal.unit())
+  sides = parse_sides(rest, nominal)
   limits = Limits { lower: limit(nominal, sides, :lower), upper: limit(nominal, sides, :upper) }
   Tolerance { nominal, sides, limits }
 }
@@ -79,16 +79,17 @@ fn limit(nominal: Reading, sides: Sides, side: Side) -> Reading fails DoesNotFit
   nominal.with_number(sides.on(side).limit(nominal.number, side) else fail DoesNotFit {})
 }
 
-fn parse_sides(text: Str, unit: Unit) -> Sides fails FormError | AllowanceError | DifferentUnits {
+fn parse_sides(text: Str, nominal: Reading) -> Sides
+    fails FormError | AllowanceError | DifferentUnits {
   if (text.strip_prefix("±") else text.strip_prefix("+/-")) is some(both) {
-    return :both(Allowance.parse(both, unit))
+    return :both(Allowance.parse(both, nominal))
   }
 
   pair = text.strip_prefix("+") else fail FormError.missing_allowance
   (upper, after_slash) = pair.cut('/')
   lower =
     unicode.trim(after_slash else "").strip_prefix("-") else fail FormError.missing_lower_allowance
-  :apart(Allowance.parse(upper, unit), Allowance.parse(lower, unit))
+  :apart(Allowance.parse(upper, nominal), Allowance.parse(lower, nominal))
 }
 
 pub fn Tolerance.nominal(self) -> Reading { @nominal }

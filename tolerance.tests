@@ -214,7 +214,7 @@ test "each symbol of a tolerance is read by itself" {
   expect written("100 UF +80 % / -20000 nF") == "100 µF +80 % / -20000 nF"
   expect limits_of("100 UF +80 % / -20000 nF") == ("80 µF", "180 µF")
   expect written("1 kHz ± (1 PPM + 2 ppm + 3 HZ)") == "1 kHz ± (1 ppm + 2 ppm + 3 Hz)"
-  expect written("100 NF ± 5 PF") == "100 nF ± 5 PF"
+  expect written("100 NF ± 5 pF") == "100 nF ± 5 pF"
 }
 
 test "capitals with two meanings are refused in a tolerance too" {
@@ -223,17 +223,23 @@ test "capitals with two meanings are refused in a tolerance too" {
 }
 
 test "a term like 5 MV is refused if it's greater than the nominal's size" {
-  text = each(
-    "10 V +/- (35 PPM + 5 MV)",
-    "1.000 A +/- 2 MA",
-    "100 NF ± 5 PF",
-    "0 V ± 5 MV",
-    "10 V +1 % / -5 MV",
-    "1 V ± 5 ZV",
-    "100 Ω ± 5 Mohm",
-    "1 MΩ ± 1.000001 MΩ",
+  (text, symbol) = each(
+    ("10 V +/- (35 PPM + 5 MV)", "MV"),
+    ("1.000 A +/- 2 MA", "MA"),
+    ("100 NF ± 5 PF", "PF"),
+    ("0 V ± 5 MV", "MV"),
+    ("10 V +1 % / -5 MV", "MV"),
+    ("1 V ± 5 ZV", "ZV"),
+    ("100 Ω ± 5 Mohm", "Mohm"),
+    ("1 MΩ ± 1.000001 MΩ", "MΩ"),
   )
-  expect parse(text) fails _
+  expect parse(text) fails AllowanceError.doubtful_prefix(symbol)
+}
+
+test "the refusal names the term's symbol, and says what to write" {
+  expect refusal("10 V +/- (35 PPM + 5 MV)")
+    == "a term in \"MV\" is greater than the nominal's size, so it may mean a smaller prefix: "
+      + "write that prefix, or else an exponent and no prefix"
 }
 
 test "any other term is read, however large it is" {

@@ -133,5 +133,13 @@ pub fn meanings_in_capitals(symbol: Str) -> List<(Prefix, Unit)> {
   meanings
 }
 
+// Whether this prefix and unit are written just as a smaller prefix would be in capitals. MV may
+// be meant for mV, but MHz isn't in capitals, and GV can only be giga.
+pub fn may_mean_less(prefix: Prefix, unit: Unit) -> Bool {
+  claim result == grammar.may_mean_less(prefix, unit)
+
+  prefix is :mega | :peta | :zetta | :yotta | :ronna | :quetta and unit.is_in_capitals(unit.symbol)
+}
+
 // The engineering prefixes are the powers of a thousand, which leaves out centi and its like.
 pub fn Prefix.is_engineering(self) -> Bool { @power % 3 == 0 }

@@ -38,6 +38,16 @@ pub proof fn order_is_by_value(a: Number, b: Number) {
   lower_place(b.count(), b.exponent, lowest)
 }
 
+pub proof fn size_order_is_by_value(a: Number, b: Number) {
+  spec lowest = min(a.exponent, b.exponent)
+  claim (a.count_of(lowest).abs() < b.count_of(lowest).abs()) == (a.value().abs() < b.value().abs())
+
+  lower_place(a.mantissa.value(), a.exponent, lowest)
+  lower_place(b.mantissa.value(), b.exponent, lowest)
+  prove a.value().abs() == exact(a.count_of(lowest).abs(), lowest)
+  prove b.value().abs() == exact(b.count_of(lowest).abs(), lowest)
+}
+
 proof fn is_one_and_zeros(number: Number, place: Place) {
   require number.value() == exact(1, place)
 

@@ -1,6 +1,7 @@
 // Every symbol, with each of its letters either left as it is or written as a capital.
 
 import ../reading
+import ../tolerance { AllowanceError }
 import ./spellings
 
 fn mixtures(symbol: Str) -> List<Text> {
@@ -20,6 +21,22 @@ test "a symbol in any mixture of cases is read just when it has one meaning" {
       [(prefix, unit)] =>
         expect reading.parse("-4.70 {text}").text() == "-4.70 {prefix.symbol}{unit.symbol}"
       else => expect reading.parse("-4.70 {text}") fails :ambiguous_unit(text)
+    }
+  }
+}
+
+test "a term in any symbol is refused just when it's doubtful and greater than the nominal's size" {
+  (sign, form) = each(("", "± T"), ("-", "+T / -0 %"), ("-", "+0 % / -(1 % + T)"))
+  for symbol in spellings.symbols() {
+    nominal = "{sign}2E{symbol.prefix.power} {symbol.unit.symbol}"
+    for number in ["0", "1.999", "2.000", "2.001"] {
+      text = "{nominal} {form.replace("T", "{number} {symbol.text}")}"
+      if number == "2.001" and spellings.is_doubtful(symbol.prefix, symbol.unit) {
+        expect tolerance.parse(text) fails AllowanceError.doubtful_prefix(symbol.text)
+      } else {
+        written = tolerance.parse(text).text()
+        expect tolerance.parse(written).text() == written
+      }
     }
   }
 }

@@ -65,6 +65,12 @@ pub fn in_capitals(spelling: Str) -> Text {
   spelling.replace("\u{b5}", "u").replace("\u{3bc}", "u").upper_ascii()
 }
 
+// Whether a term with this prefix and unit is refused if it's greater than its nominal's size.
+pub fn is_doubtful(prefix: Prefix, unit: Unit) -> Bool {
+  ["M", "P", "Z", "Y", "R", "Q"].has(of_prefix(prefix)[0])
+    and not of_unit(unit)[0].bytes.any(byte => byte is 'a'..='z')
+}
+
 pub data Symbol { text: Text, prefix: Prefix, unit: Unit }
 
 // Every spelling of every prefix and unit.

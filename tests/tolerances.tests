@@ -1,9 +1,10 @@
 // Generated tolerances, tried against the words of README.md.
 
 import ../reading { DoesNotFit, Prefix, Reading }
-import ../tolerance { SheetError }
+import ../tolerance { AllowanceError, SheetError }
 import ./exact { Exact }
 import ./model { Digit, Sample, contents, joined }
+import ./spellings
 
 type Digits = List<Digit> where it.size <= 38
 
@@ -85,8 +86,24 @@ fn Case.fits(self) -> Bool {
   lower.in_volts() is not none and upper.in_volts() is not none
 }
 
+// Whether it has a term like "5 MV" that's greater than the nominal's size.
+fn Case.is_doubtful(self) -> Bool {
+  nominal = @nominal()
+  size = Exact { ..Exact.of(nominal), count: Exact.of(nominal).count.abs() }
+  (@upper + (@lower else [])).any(term => {
+    term.kind is :fixed(prefix)
+      and spellings.is_doubtful(prefix, :volt)
+      and size.is_below(term.value(nominal))
+  })
+}
+
+fn Case.is_accepted(self) -> Bool { not @is_doubtful() and @fits() }
+
 test "a tolerance is written as it was read, and reads back the same" (case: Case) {
-  if case.fits() {
+  if case.is_doubtful() {
+    expect tolerance.parse(case.typed()) fails AllowanceError.doubtful_prefix(_)
+    expect tolerance.parse(case.written()) fails AllowanceError.doubtful_prefix(_)
+  } else if case.fits() {
     expect tolerance.parse(case.typed()).text() == case.written()
     expect tolerance.parse(case.written()).text() == case.written()
   } else {
@@ -96,7 +113,7 @@ test "a tolerance is written as it was read, and reads back the same" (case: Cas
 }
 
 test "the limits are the model's, under the nominal's prefix" (case: Case) {
-  if not case.fits() { return }
+  if not case.is_accepted() { return }
   limits = tolerance.parse(case.typed()).limits()
   (lower, upper) = case.limits()
   for (limit, expected) in [(limits.lower, lower), (limits.upper, upper)] {
@@ -119,7 +136,7 @@ fn near(limit: Exact) -> List<Reading> {
 }
 
 test "a reading is within just when it's from one limit to the other" (case: Case) {
-  if not case.fits() { return }
+  if not case.is_accepted() { return }
   parsed = tolerance.parse(case.typed())
   (lower, upper) = case.limits()
   for measured in near(lower) + near(upper) + [case.nominal()] {
@@ -129,7 +146,7 @@ test "a reading is within just when it's from one limit to the other" (case: Cas
 }
 
 test "a display is between the sheet's limits just when it's within" (case: Case, gap: Gap) {
-  if not case.fits() { return }
+  if not case.is_accepted() { return }
   parsed = tolerance.parse(case.typed())
   place = case.nominal().exponent() + gap
   resolution = reading.parse("1.0E{place} V")
