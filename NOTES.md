@@ -9,7 +9,7 @@ None.
 3. Rounding to n digits gives me at most n, is off by at most half a unit in the last place, and sends a tie to the even digit.
 4. A unit or a prefix that isn't known is refused, and never guessed.
 5. Readings compare by their exact values, however they're written, and volts never compare with amperes.
-6. My value never becomes a binary float unless I call the one marked function, and I can ban that.
+6. My value never becomes a binary float unless I call the one marked function, and I can ban that. Once I've followed README.md's steps, none of my programs can call it.
 7. My reading is within a tolerance just when its exact value lies from the nominal less the lower allowance to the nominal plus the upper one.
 8. A reading that's a whole number of steps of the resolution lies within my test sheet's limits just when its verdict is within.
 9. An error, added to what I subtracted, gives back exactly the first value.

@@ -14,7 +14,8 @@ add_ban() {
 status=0
 expect_banned() {
   if stet check > refusal.txt 2>&1 ||
-    ! grep "over-limits.*to_float_lossy, which nobody may use" refusal.txt; then
+    ! grep -E "over-limits.*to_float_lossy, which (only deps/lab.reading may|no line allows it to) use" \
+      refusal.txt; then
     echo "the ban in README.md doesn't reach $1"
     status=1
   fi
