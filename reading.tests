@@ -273,6 +273,26 @@ test "capitals with two meanings are refused, and the refusal names both" {
     == "\"MOHM\" could be mΩ or MΩ, and its capitals don't say which"
 }
 
+test "capitals that have an everyday meaning are refused" {
+  (number, symbol) = each(
+    ("5 ", "FT"),
+    ("5 ", "GM"),
+    ("5 ", "NM"),
+    ("120 ", "AC"),
+    ("12 ", "DC"),
+    ("5 ", "G"),
+    ("4.7", "M"),
+  )
+  expect parse("{number}{symbol}") fails :ambiguous_unit(symbol)
+}
+
+test "their SI symbols are read, and so are other capitals" {
+  text = each("5 fT", "5 Gm", "5 nm", "120 aC", "12 dC", "5 g", "4.7 m")
+  expect written(text) == text
+  expect ["5 KG", "5 KM", "5 CM", "5 FA", "1013 HPA"].map(capitals => written(capitals))
+    == ["5 kg", "5 km", "5 cm", "5 fA", "1013 hPa"]
+}
+
 test "capitals that are one of the SI's symbols keep that meaning" {
   expect parts("5 MV") == ("5E6", 1, :mega, :volt)
   expect parts("5 MΩ") == ("5E6", 1, :mega, :ohm)

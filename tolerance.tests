@@ -222,6 +222,11 @@ test "capitals with two meanings are refused in a tolerance too" {
   expect parse("10 OHM ± 5 MOHM") fails AllowanceError.bad_term(:ambiguous_unit("MOHM"))
 }
 
+test "capitals that have an everyday meaning are refused in a tolerance too" {
+  expect parse("4.7M ± 1 %") fails FormError.bad_nominal(:ambiguous_unit("M"))
+  expect parse("1 m ± 5 NM") fails AllowanceError.bad_term(:ambiguous_unit("NM"))
+}
+
 test "a term like 5 MV is refused if it's greater than the nominal's size" {
   (text, symbol) = each(
     ("10 V +/- (35 PPM + 5 MV)", "MV"),
