@@ -185,12 +185,25 @@ spec fn is_only_capitals_of(symbol: [u8], prefix: Prefix, unit: Unit) -> Bool {
   }
 }
 
-// Whether `symbol` is read as this prefix and unit. Capitals only count if it spells nothing.
+// Whether `symbol` is one of the capitals that people write for something that isn't listed here.
+pub spec fn is_everyday(symbol: [u8]) -> Bool {
+  symbol == "FT"
+    or symbol == "GM"
+    or symbol == "NM"
+    or symbol == "AC"
+    or symbol == "DC"
+    or symbol == "G"
+    or symbol == "M"
+}
+
+// Whether `symbol` is read as this prefix and unit. Capitals only count if it spells nothing, and
+// has no everyday meaning.
 pub spec fn means(symbol: [u8], prefix: Prefix, unit: Unit) -> Bool {
   opaque
 
   spells(symbol, prefix, unit)
     or (is_only_capitals_of(symbol, prefix, unit)
+      and not is_everyday(symbol)
       and every a: Prefix, x: Unit { not spells(symbol, a, x) })
 }
 

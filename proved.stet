@@ -116,6 +116,11 @@ pub proof fn capitals_are_never_guessed(text: Str, prefix: Prefix, unit: Unit) {
   }
 }
 
+// Feet, gauss and the like are never taken for one of the SI's units, whatever their number is.
+pub proof fn everyday_capitals_are_never_read(text: Str) {
+  claim if grammar.is_everyday(scanning.split_off_symbol(text).1) { reading.parse(text) fails _ }
+}
+
 // A part that's just what it should be is never failed, and nor is one that's right on a limit.
 pub proof fn nominal_and_limits_are_within(allowed: Tolerance) {
   claim allowed.verdict(allowed.nominal()) == :within

@@ -18,7 +18,7 @@ test "a symbol in any mixture of cases is read just when it has one meaning" {
   for text in Set.of(spellings.symbols().flat_map(symbol => mixtures(symbol.text))) {
     match spellings.meanings(text) {
       [] => expect reading.parse("-4.70 {text}") fails :unknown_unit(text)
-      [(prefix, unit)] =>
+      [(prefix, unit)] if not spellings.everyday.has(text) =>
         expect reading.parse("-4.70 {text}").text() == "-4.70 {prefix.symbol}{unit.symbol}"
       else => expect reading.parse("-4.70 {text}") fails :ambiguous_unit(text)
     }

@@ -98,7 +98,7 @@ fn outcome(text: Str) -> Text {
 
 test "capitals make no difference to a number of any shape" (shape: Shape) {
   capitals = spellings.in_capitals(shape.symbol())
-  if spellings.meanings(capitals) is [(prefix, unit)] {
+  if spellings.meanings(capitals) is [(prefix, unit)] and not spellings.everyday.has(capitals) {
     expect outcome(shape.with_symbol(capitals))
       == outcome(shape.with_symbol("{prefix.symbol}{unit.symbol}"))
   } else {

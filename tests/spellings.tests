@@ -71,6 +71,9 @@ pub fn is_doubtful(prefix: Prefix, unit: Unit) -> Bool {
     and not of_unit(unit)[0].bytes.any(byte => byte is 'a'..='z')
 }
 
+// The capitals that are refused although they stand for just one prefix and unit.
+pub const everyday: List<Text> = ["FT", "GM", "NM", "AC", "DC", "G", "M"]
+
 pub data Symbol { text: Text, prefix: Prefix, unit: Unit }
 
 // Every spelling of every prefix and unit.
