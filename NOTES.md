@@ -20,7 +20,7 @@ None.
 ## Other rules that a user would notice
 - No zero is added to a measured value, even if more digits are asked for. So 230 V at two digits is "0.23 kV", and 47 V at one is "0.05 kV". Limits aren't measured, and do get zeros.
 - A zero has one significant digit, and keeps its sign and its places, so "-0.000 V" is written just so at any precision. It keeps its prefix too, if that's an engineering one, and otherwise gets one by its last place, so "0.00 cm" is "0.0 mm". Its last place has to be within the range of sizes. All zeros of a unit compare as equal.
-- A letter that stands alone is a unit and not a prefix. So "4.7m" and "4.7M" are meters, "4.7G" is grams, "4.7K" is kelvins, and "4.7k" is refused.
+- A letter that stands alone is a unit and not a prefix. So "4.7m" is meters, "4.7K" is kelvins, and "4.7k" is refused.
 - An E is an exponent only if digits follow it, so "2EV" is 2 exavolts.
 - µ is a small letter, so "µOHM" is refused. Greek's capital mu doesn't stand for it.
 - Only a point marks the decimals, and digits can't be grouped. "1,5 V" and "4 700 Ω" are refused.

@@ -40,6 +40,7 @@ ParseError is Shown {
       :out_of_range => "a reading has to be between 1E-{max_power} and 1E{max_power} in size"
       :missing_unit => "a reading needs a unit after its number"
       :unknown_unit(symbol) => "\"{symbol}\" isn't a known unit, with or without a prefix"
+      :ambiguous_unit(symbol) if units.everyday(symbol) is some(known) => "\"{symbol}\" may mean {known.often}, so write {known.si_symbol} if you meant {known.si_name}"
       :ambiguous_unit(symbol) => {
         meanings = units.meanings_in_capitals(symbol)
         choices = meanings.map(((prefix, unit)) => "{prefix.symbol}{unit.symbol}").join(" or ")
@@ -91,6 +92,9 @@ fn meaning_of(symbol: Str) -> (Prefix, Unit) fails ParseError {
 
   // The SI's meaning comes first, or "5 MV" wouldn't read back as the megavolts it was written for.
   if units.read_symbol(symbol) is some(meaning) { return meaning }
+
+  // Whoever writes "5 FT" is unlikely to mean femtoteslas.
+  if units.everyday(symbol) is not none { fail :ambiguous_unit(symbol) }
 
   meanings = units.meanings_in_capitals(symbol)
   if meanings.is_empty() { fail :unknown_unit(symbol) }

@@ -240,8 +240,6 @@ test written {
   "1.20 KWH"    => "1.20 kWh"
   "101.325 KPA" => "101.325 kPa"
   "-0.00 UV"    => "-0.00 µV"
-  "4.7M"        => "4.7 m"
-  "4.7G"        => "4.7 g"
   "2EHZ"        => "2 EHz"
   "2E3EEV"      => "2E3 EeV"
 }
@@ -284,6 +282,22 @@ test "capitals that have an everyday meaning are refused" {
     ("4.7", "M"),
   )
   expect parse("{number}{symbol}") fails :ambiguous_unit(symbol)
+}
+
+fn refusal(text: Str) -> Text {
+  written(text) catch e { "{e}" }
+}
+
+test "the refusal of everyday capitals gives the SI's symbol" {
+  expect ["FT", "GM", "NM", "AC", "DC", "G", "M"].map(symbol => refusal("5 {symbol}")) == [
+    `"FT" may mean feet, so write fT if you meant femtoteslas`,
+    `"GM" may mean grams (g), so write Gm if you meant gigameters`,
+    `"NM" may mean newton meters, so write nm if you meant nanometers`,
+    `"AC" may mean alternating current, so write aC if you meant attocoulombs`,
+    `"DC" may mean direct current, so write dC if you meant decicoulombs`,
+    `"G" may mean gauss, so write g if you meant grams`,
+    `"M" may mean megohms (MΩ), so write m if you meant meters`,
+  ]
 }
 
 test "their SI symbols are read, and so are other capitals" {

@@ -133,6 +133,23 @@ pub fn meanings_in_capitals(symbol: Str) -> List<(Prefix, Unit)> {
   meanings
 }
 
+// Capitals that stand for just one prefix and unit, but that people write for something else.
+pub table Everyday | capitals: Str | often: Str            | si_symbol: Str | si_name: Str {
+  ft               | "FT"          | "feet"                | "fT"           | "femtoteslas"
+  gm               | "GM"          | "grams (g)"           | "Gm"           | "gigameters"
+  nm               | "NM"          | "newton meters"       | "nm"           | "nanometers"
+  ac               | "AC"          | "alternating current" | "aC"           | "attocoulombs"
+  dc               | "DC"          | "direct current"      | "dC"           | "decicoulombs"
+  g                | "G"           | "gauss"               | "g"            | "grams"
+  m                | "M"           | "megohms (MΩ)"        | "m"            | "meters"
+}
+
+pub fn everyday(symbol: Str) -> Everyday? {
+  claim (result is not none) == grammar.is_everyday(symbol)
+
+  Everyday.all.first_where(known => known.capitals == symbol)
+}
+
 // Whether this prefix and unit are written just as a smaller prefix would be in capitals. MV may
 // be meant for mV, but MHz isn't in capitals, and GV can only be giga.
 pub fn may_mean_less(prefix: Prefix, unit: Unit) -> Bool {
