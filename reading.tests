@@ -73,6 +73,23 @@ test "a refusal names the symbol that wasn't known" {
     == "\"VDC\" isn't a known unit, with or without a prefix"
 }
 
+test "a refusal shows a symbol's other characters by their codes, and 20 at most" {
+  (text, shown) = each(
+    ("1 \u{1b}[2JV", "<U+001B>[2JV"),
+    ("1 V\n2 V", "V<U+000A>2 V"),
+    ("1 \u{212a}", "<U+212A>"),
+    ("25 °C", "°C"),
+    ("1 \u{3a9}\u{2126}\u{b5}\u{3bc}", "\u{3a9}\u{2126}\u{b5}\u{3bc}"),
+    ("1 \u{1f50c}", "<U+1F50C>"),
+    ("1 {"x".repeat(20)}", "x".repeat(20)),
+    ("1 {"x".repeat(21)}", "{"x".repeat(20)}..."),
+    ("1 {"x".repeat(1_000_000)}", "{"x".repeat(20)}..."),
+    ("1 {"\u{212a}".repeat(20)}", "<U+212A>".repeat(20)),
+    ("1 {"°".repeat(21)}", "{"°".repeat(20)}..."),
+  )
+  expect refusal(text) == "\"{shown}\" isn't a known unit, with or without a prefix"
+}
+
 fn rescaled(text: Str, prefix: Prefix) -> (Text, Text) {
   reading = parse(text).rescale(prefix)
   ("{reading}", reading.plain_number())

@@ -93,6 +93,11 @@ test refusal {
   "5 V ± 1"    => "a term has to be a reading, or a number and a plain % or ppm: a reading needs a unit after its number"
 }
 
+test "a refusal shows a control character by its code" {
+  expect refusal("1 V ± 1 \u{1b}%").contains(`"<U+001B>%"`)
+  expect refusal("1 \u{1b}V ± 1 %").contains(`"<U+001B>V"`)
+}
+
 fn Limits.texts(self) -> (Text, Text) { (@lower.text(), @upper.text()) }
 
 fn limits_of(text: Str) -> (Text, Text) { parse(text).limits().texts() }
