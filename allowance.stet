@@ -70,6 +70,8 @@ pub type AllowanceError =
 
 AllowanceError is Shown {
   fn text(self) -> Text {
+    claim grammar.is_one_line(result)
+
     match self {
       :missing_term => "a term is missing, such as 1 % or 50 µV"
       :signed_term => "a term can't have a sign"

@@ -288,3 +288,11 @@ pub spec fn is_reading(text: Str, size: Int, number: Numeral, prefix: Prefix, un
     and numeral(trimmed[..size]) == number
     and means(unicode.trim(trimmed[size..]), prefix, unit)
 }
+
+// Whether a message has no control character and no line break. Beyond ASCII, each of those has a
+// byte from 0x80 to 0x9f, which of the characters that messages show only the ohm sign has.
+pub spec fn is_one_line(text: [u8]) -> Bool {
+  every at, byte in text {
+    ' ' <= byte <= '~' or byte >= 0xa0 or (byte == 0x84 and at > 0 and text[at - 1] == 0xe2)
+  }
+}

@@ -34,6 +34,8 @@ pub type ParseError =
 
 ParseError is Shown {
   fn text(self) -> Text {
+    claim grammar.is_one_line(result)
+
     match self {
       :bad_number => "a reading has to start with a number, such as 4.70 or -1.25E-3"
       :too_many_digits => "a reading can have at most {max_digits} significant digits"
@@ -240,6 +242,8 @@ pub data DifferentUnits { left: Unit, right: Unit }
 
 DifferentUnits is Shown {
   fn text(self) -> Text {
+    claim grammar.is_one_line(result)
+
     "a reading in {@left.symbol} can't be compared with one in {@right.symbol}"
   }
 }
@@ -263,6 +267,8 @@ pub data DoesNotFit {}
 
 DoesNotFit is Shown {
   fn text(self) -> Text {
+    claim grammar.is_one_line(result)
+
     "the exact result needs more than {max_digits} significant digits, or isn't between "
       + "1E-{max_power} and 1E{max_power} in size"
   }
@@ -301,7 +307,11 @@ pub fn Reading.subtract(self, other: Reading) -> Reading fails DifferentUnits | 
 pub data TooLargeForFloat {}
 
 TooLargeForFloat is Shown {
-  fn text(self) -> Text { "the reading is too large for a 64-bit float" }
+  fn text(self) -> Text {
+    claim grammar.is_one_line(result)
+
+    "the reading is too large for a 64-bit float"
+  }
 }
 
 // Returns the nearest float, in the unit itself unless a prefix is given, and whatever the

@@ -6,6 +6,7 @@ must not panic
 
 import unicode
 import ./allowance as allowances { Allowance, Side }
+import ./grammar
 import ./number as numbers { Number, exact }
 import ./reading { DifferentUnits, DoesNotFit, ParseError, Reading }
 import ./scanning
@@ -55,6 +56,8 @@ pub type FormError = bad_nominal(ParseError) | missing_allowance | missing_lower
 
 FormError is Shown {
   fn text(self) -> Text {
+    claim grammar.is_one_line(result)
+
     match self {
       :bad_nominal(problem) => "a tolerance has to start with its nominal reading: {problem}"
       :missing_allowance => "a nominal needs allowances after it, such as ± 1 % or +2 % / -1 %"
@@ -119,6 +122,8 @@ pub type SheetError = bad_resolution | no_step_within
 
 SheetError is Shown {
   fn text(self) -> Text {
+    claim grammar.is_one_line(result)
+
     match self {
       :bad_resolution => "a resolution has to be a positive power of ten, such as 1 mV or 0.01 V"
       :no_step_within => "no whole number of steps of the resolution is within the tolerance"
