@@ -16,6 +16,7 @@ None.
 10. Capitals make no difference to my number. Its sign and its significant digits are the ones that I typed.
 11. Once it's read, my reading from capitals is like any other. It's written with the SI's symbols, and is compared, subtracted and judged just as if I'd typed it with them.
 12. No tolerance that's accepted has a term like "5 MV" that's greater than its nominal's size, and each still reads back as it's written.
+13. A refusal's message is one short line with no control characters, whatever the text was.
 
 ## Other rules that a user would notice
 - No zero is added to a measured value, even if more digits are asked for. So 230 V at two digits is "0.23 kV", and 47 V at one is "0.05 kV". Limits aren't measured, and do get zeros.

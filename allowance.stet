@@ -5,6 +5,7 @@ import ./grammar
 import ./notation
 import ./number as numbers { Number, Place, exact }
 import ./reading { DifferentUnits, ParseError, Reading }
+import ./quoting { quoted }
 import ./scanning
 import ./sum { Sum }
 import ./units
@@ -80,7 +81,7 @@ AllowanceError is Shown {
       :bad_parentheses =>
         "an allowance has to be one term, or terms joined by + in one pair of parentheses"
       :doubtful_prefix(symbol) =>
-        "a term in \"{symbol}\" is greater than the nominal's size, so it may mean a smaller "
+        "a term in {quoted(symbol)} is greater than the nominal's size, so it may mean a smaller "
           + "prefix: write that prefix, or else an exponent and no prefix"
     }
   }

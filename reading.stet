@@ -10,6 +10,7 @@ import ./grammar { Numeral }
 import ./mantissa as mantissas { max_digits }
 import ./notation
 import ./number as numbers { Number, max_power }
+import ./quoting { quoted }
 import ./scanning
 import ./sum { Sum }
 import ./units
@@ -41,12 +42,12 @@ ParseError is Shown {
       :too_many_digits => "a reading can have at most {max_digits} significant digits"
       :out_of_range => "a reading has to be between 1E-{max_power} and 1E{max_power} in size"
       :missing_unit => "a reading needs a unit after its number"
-      :unknown_unit(symbol) => "\"{symbol}\" isn't a known unit, with or without a prefix"
-      :ambiguous_unit(symbol) if units.everyday(symbol) is some(known) => "\"{symbol}\" may mean {known.often}, so write {known.si_symbol} if you meant {known.si_name}"
+      :unknown_unit(symbol) => "{quoted(symbol)} isn't a known unit, with or without a prefix"
+      :ambiguous_unit(symbol) if units.everyday(symbol) is some(known) => "{quoted(symbol)} may mean {known.often}, so write {known.si_symbol} if you meant {known.si_name}"
       :ambiguous_unit(symbol) => {
         meanings = units.meanings_in_capitals(symbol)
         choices = meanings.map(((prefix, unit)) => "{prefix.symbol}{unit.symbol}").join(" or ")
-        "\"{symbol}\" could be {choices}, and its capitals don't say which"
+        "{quoted(symbol)} could be {choices}, and its capitals don't say which"
       }
     }
   }
