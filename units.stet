@@ -113,6 +113,7 @@ pub fn meanings_in_capitals(symbol: Str) -> List<(Prefix, Unit)> {
 
   var meanings = List<(Prefix, Unit)>()
   for row, prefix in Prefix.all {
+    // The list has just the meanings under the prefixes that are done.
     invariant every p: Prefix, u: Unit {
       meanings.has((p, u)) == (Int(p) < row and capitalizes(symbol, p, u))
     }

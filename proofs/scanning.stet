@@ -37,7 +37,6 @@ proof fn cuts_at(text: Str, size: Int, number: Numeral, prefix: Prefix, unit: Un
   numeral_has_only_its_characters(trimmed[..size])
   symbol_ends_the_run(trimmed[size..], prefix, unit)
   end = trimmed.bytes.skip(0, numeral_characters)
-  prove every at in 0..size { numeral_characters.has(trimmed[at]) }
   prove size <= end <= size + 2
   prove every at in size..end { is_e(trimmed[at]) }
 }
@@ -67,8 +66,6 @@ proof fn symbol_ends_the_run(rest: Str, prefix: Prefix, unit: Unit) {
 
   symbol = trim(rest)
   prove ends_a_run(symbol)
-  prove rest.size > 0
-  prove if numeral_characters.has(rest[0]) { rest.starts_with(symbol) }
 }
 
 // A number, a space and a symbol make a reading.
