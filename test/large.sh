@@ -23,6 +23,8 @@ fn main() {
   many = 1_000_000
   Console.print(outcome("1 V ± ({"1ppm+".repeat(many)}0V)"))
   Console.print(outcome("1 KOHM ± ({"1PPM+1UOHM+".repeat(many / 2)}0OHM)"))
+  Console.print(outcome("1 MV ± ({"1MV+".repeat(many)}0V)"))
+  Console.print(outcome("1 MV ± ({"1MV+".repeat(many)}2MV)"))
   Console.print(outcome("1 V ± ({"1E31000V+1E-32000V+".repeat(many / 2)}0V)"))
   Console.print(outcome("1E-32000 V ± ({"1E32000%+1E-32000%+".repeat(many / 2)}0V)"))
 
@@ -42,6 +44,8 @@ END
 cat > expected.txt <<'END'
 0 V to 2 V
 0.4995 kΩ to 1.5005 kΩ
+-999999 MV to 1000001 MV
+bad
 no fit
 no fit
 0E31000 V to 2E31000 V
