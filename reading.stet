@@ -43,8 +43,12 @@ ParseError is Shown {
       :out_of_range => "a reading has to be between 1E-{max_power} and 1E{max_power} in size"
       :missing_unit => "a reading needs a unit after its number"
       :unknown_unit(symbol) => "{quoted(symbol)} isn't a known unit, with or without a prefix"
-      :ambiguous_unit(symbol) if units.everyday(symbol) is some(known) => "{quoted(symbol)} may mean {known.often}, so write {known.si_symbol} if you meant {known.si_name}"
       :ambiguous_unit(symbol) => {
+        if units.everyday(symbol) is some(known) {
+          advice = "write {known.si_symbol} if you meant {known.si_name}"
+          return "{quoted(symbol)} may mean {known.often}, so {advice}"
+        }
+
         meanings = units.meanings_in_capitals(symbol)
         choices = meanings.map(((prefix, unit)) => "{prefix.symbol}{unit.symbol}").join(" or ")
         "{quoted(symbol)} could be {choices}, and its capitals don't say which"
