@@ -34,6 +34,17 @@ test "a malformed number is refused" {
   expect parse(text) fails :bad_number
 }
 
+test "only the ASCII hyphen is a minus" { expect parse("\u{2212}1.25 mA") fails :bad_number }
+
+test "a letter that stands alone is a unit" { expect parse("4.7K").text() == "4.7 K" }
+
+test "of two faults, a malformed number is blamed first, then the symbol, and then the range" {
+  expect parse("1,5 FT") fails :bad_number
+  expect parse("1E40000 FT") fails :ambiguous_unit("FT")
+  expect parse("1E40000 xV") fails :unknown_unit("xV")
+  expect parse("1E40000") fails :missing_unit
+}
+
 test "a unit is never guessed" {
   expect parse(each("4.70", "4.70 ", "1E3")) fails :missing_unit
 
@@ -158,12 +169,16 @@ test "a zero that isn't significant is never added" {
   expect formatted("0.47 µF") == "0.47 µF"
   expect formatted("5E1 V") == "0.05 kV"
   expect parse("3.3 V").format(digits: 5) == "3.3 V"
+  expect parse("230 V").format(digits: 2) == "0.23 kV"
+  expect parse("47 V").format(digits: 1) == "0.05 kV"
 }
 
 test "a zero keeps its places and its sign" {
   text = each("0 V", "0.000 V", "-0.00 mV", "0.00000000 kV")
   expect formatted(text) == text
+  expect parse("-0.000 V").format(digits: 1) == "-0.000 V"
   expect formatted("0.00 cm") == "0.0 mm"
+  expect formatted("0 hPa") == "0.0 kPa"
 }
 
 test "beyond the prefixes, an exponent is used" {
@@ -182,12 +197,15 @@ test "the prefix is chosen after rounding" {
   expect parse("999.4 V").format(3) == "999 V"
   expect parse("0.99996 mA").format(4) == "1.000 mA"
   expect parse("474.9 kΩ").format(2) == "0.47 MΩ"
+  expect parse("-999.95 UA").format(4) == "-1.000 mA"
 }
 
 fn compared(left: Str, right: Str) -> Order { parse(left).compare(parse(right)) }
 
 test compared {
   "4.70kΩ", "4700 ohm"           => :equal
+  "-1.00 kV", "-1E3 V"           => :equal
+  "-1E32000 V", "-1E-32000 V"    => :less
   "999 mV", "1 V"                => :less
   "1.01 V", "1.1 V"              => :less
   "-2 A", "-1999 mA"             => :less
@@ -202,6 +220,7 @@ test compared {
 
 test "readings in different units don't compare, even if they're zero" {
   expect compared("0 V", "0 A") fails DifferentUnits { left: :volt, right: :ampere }
+  expect compared("3600 J", "1 Wh") fails DifferentUnits { left: :joule, right: :watt_hour }
   expect "{DifferentUnits { left: :volt, right: :ohm }}"
     == "a reading in V can't be compared with one in Ω"
 }
@@ -214,6 +233,8 @@ test difference {
   "9.99988 V", "10 V"            => "-0.00012 V"
   "-1.5 A", "500 mA"             => "-2.000 A"
   "-4.70 kΩ", "-4700 Ω"          => "0.000 kΩ"
+  "1013.25 hPa", "101.3 kPa"     => "0.25 hPa"
+  "5 MV", "5000 kV"              => "0.000 MV"
   "-0.0 V", "0 V"                => "0.0 V"
   "5 V", "0.000 V"               => "5.000 V"
   "0E32000 V", "1E-32000 V"      => "-1E-32000 V"
@@ -286,6 +307,7 @@ test "capitals with two meanings are refused, and the refusal names both" {
   expect parse("1 {symbol}") fails :ambiguous_unit(symbol)
   expect "{ParseError.ambiguous_unit("MOHM")}"
     == "\"MOHM\" could be mΩ or MΩ, and its capitals don't say which"
+  expect refusal("1 AH") == `"AH" could be aH or Ah, and its capitals don't say which`
 }
 
 test "capitals that have an everyday meaning are refused" {

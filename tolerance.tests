@@ -83,6 +83,18 @@ test "a term is in the nominal's unit, even if it's zero" {
   expect parse("5 V {rest}") fails DifferentUnits { left: :ampere, right: :volt }
 }
 
+test "of two faults, the form is blamed first, and then each term in turn" {
+  expect parse("10 V +5 MV") fails FormError.missing_lower_allowance
+  expect parse("10 V +1 A / -5 MV") fails DifferentUnits { left: :ampere, right: :volt }
+  expect parse("10 V +5 MV / -1 A") fails AllowanceError.doubtful_prefix("MV")
+}
+
+test "a doubtful prefix is blamed after a term's other faults, and before the limits' size" {
+  expect parse("10 V ± -5 MV") fails AllowanceError.signed_term
+  expect parse("10 V ± 5 MA") fails DifferentUnits { left: :ampere, right: :volt }
+  expect parse("1 V ± (1E-38 V + 5 MV)") fails AllowanceError.doubtful_prefix("MV")
+}
+
 fn refusal(text: Str) -> Text {
   written(text) catch e { "{e}" }
 }
@@ -111,6 +123,7 @@ test limits_of {
   "-12.0 V +1.3 % / -0.275 V" => ("-12.275 V", "-11.844 V")
   "0 V ± (1 % + 4 mV)"        => ("-0.004 V", "0.004 V")
   "-0.0 mV ± 0 V"             => ("0.0 mV", "0.0 mV")
+  "1013 hPa ± 0.5 %"          => ("1007.935 hPa", "1018.065 hPa")
   "1 V ± 300 %"               => ("-2 V", "4 V")
   "1E3 V +1 kV / -10 %"       => ("9E2 V", "2E3 V")
   "1 V ± 1E-37 V"             => ("0.{"9".repeat(37)} V", "1.{"0".repeat(36)}1 V")
@@ -178,6 +191,7 @@ test sheet {
   "4.7 kΩ ± 1 %", "10 Ω"                => ("4.66 kΩ", "4.74 kΩ")
   "4700 Ω ± 1 %", "0.01 kΩ"             => ("4.66E3 Ω", "4.74E3 Ω")
   "1.000 V ± 100.0 %", "10 µV"          => ("0.00000 V", "2.00000 V")
+  "1013 hPa ± 0.5 %", "1000 mPa"        => ("1007.94 hPa", "1018.06 hPa")
   "3.35 V ± 50 mV", "0.1 V"             => ("3.3 V", "3.4 V")
 }
 
@@ -192,12 +206,16 @@ test "a resolution can be far from the limits' own places" {
 test "a resolution is a positive power of ten, in the nominal's unit" {
   resolution = each("5 mV", "0 V", "0.0 V", "-1 mV", "11 mV", "1.{"0".repeat(36)}1 mV")
   expect sheet("10 V ± 1 %", resolution) fails SheetError.bad_resolution
-  expect sheet("10 V ± 1 %", "1 mA") fails DifferentUnits { left: :ampere, right: :volt }
+  expect sheet("10 V ± 1 %", each("1 mA", "5 mA")) fails DifferentUnits {
+    left: :ampere,
+    right: :volt,
+  }
 }
 
 test "there's no sheet if the display could never be within" {
   expect sheet(each("3.35 V ± 20 mV", "-3.35 V ± 20 mV"), "0.1 V") fails SheetError.no_step_within
   expect sheet(each("1 V ± 1 %", "-1 V ± 1 %"), "1E32000 V") fails SheetError.no_step_within
+  expect sheet("10 V ± 1 %", "1 MV") fails SheetError.no_step_within
 }
 
 test "there's no sheet if either limit doesn't fit in a reading" {
@@ -225,6 +243,8 @@ test "each symbol of a tolerance is read by itself" {
 test "capitals with two meanings are refused in a tolerance too" {
   expect parse("10 MOHM ± 1 %") fails FormError.bad_nominal(:ambiguous_unit("MOHM"))
   expect parse("10 OHM ± 5 MOHM") fails AllowanceError.bad_term(:ambiguous_unit("MOHM"))
+  expect parse("1 Wh ± 5 MWH") fails AllowanceError.bad_term(:ambiguous_unit("MWH"))
+  expect refusal("1 Wh ± 5 MWH").contains("could be mWh or MWh")
 }
 
 test "capitals that have an everyday meaning are refused in a tolerance too" {
@@ -242,6 +262,7 @@ test "a term like 5 MV is refused if it's greater than the nominal's size" {
     ("1 V ± 5 ZV", "ZV"),
     ("100 Ω ± 5 Mohm", "Mohm"),
     ("1 MΩ ± 1.000001 MΩ", "MΩ"),
+    ("-4999.999 kV ± 5 MV", "MV"),
   )
   expect parse(text) fails AllowanceError.doubtful_prefix(symbol)
 }
@@ -256,6 +277,7 @@ test "any other term is read, however large it is" {
   expect limits_of("10 MΩ ± 0.1 MΩ") == ("9.9 MΩ", "10.1 MΩ")
   expect limits_of("500 kΩ ± 0.01 MΩ") == ("490 kΩ", "510 kΩ")
   expect limits_of("-2 MV ± 2 MV") == ("-4 MV", "0 MV")
+  expect limits_of("-5000 kV ± 5.000 MV") == ("-10000 kV", "0 kV")
   expect limits_of("1 MW +(1 MW + 1 MW) / -0 W") == ("1 MW", "3 MW")
   expect limits_of("0 V ± 0 MV") == ("0 V", "0 V")
   expect limits_of("0 Hz ± 1 MHz") == ("-1000000 Hz", "1000000 Hz")

@@ -24,6 +24,7 @@ fn main() {
   print_sheet("470 kΩ ± 5 %", "10 kΩ")
   print_sheet("10 V ± (35 ppm + 50 µV)", "1 µV")
   print_sheet("-500 mA ± 100 %", "0.1 A")
+  print_sheet("1013 hPa ± 0.5 %", "1000 Pa")
 }
 END
 } > src/main.stet
@@ -35,6 +36,7 @@ cat >> expected.txt <<'END'
 450 kΩ to 490 kΩ
 9.999600 V to 10.000400 V
 -1000 mA to 0 mA
+1010 hPa to 1010 hPa
 END
 
 head -n 1 "$package/package.stet" > package.stet
