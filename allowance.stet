@@ -130,7 +130,6 @@ fn parse_term(text: Str, nominal: Reading) -> Term fails AllowanceError | Differ
   }
 
   // If "10 V ± 5 MV" was written for millivolts, taking it at its word would pass 500 V.
-  proof numbers.size_order_is_by_value(nominal.number, amount.number)
   if units.may_mean_less(amount.prefix(), amount.unit())
       and numbers.is_nearer_zero(nominal.number, amount.number) {
     fail AllowanceError.doubtful_prefix(symbol)

@@ -187,12 +187,6 @@ pub spec fn Number.is_next_step(self, value: Int, place: Int, direction: Directi
   @exponent == place and 0 <= moved < exact(1, place)
 }
 
-// The exact value, as a count of 10^`exponent`, for an exponent that's no higher than its own.
-pub spec fn Number.count_of(self, exponent: Int) -> Int {
-  size = @mantissa.value() * pow10(@exponent - exponent)
-  if @is_negative { -size } else { size }
-}
-
 // The exact value of count × 10^`place`, as a count of the lowest Place. That makes whole numbers
 // of all the values that claims speak of, so that they can be added and compared.
 pub spec fn exact(count: Int, place: Int) -> Int { count * pow10(place + max_place) }
@@ -209,8 +203,7 @@ pub spec fn Number.states(self, value: Int, place: Int) -> Bool {
 }
 
 pub fn Number.is_below(self, other: Number) -> Bool {
-  spec lowest = min(@exponent, other.exponent)
-  claim result == (@count_of(lowest) < other.count_of(lowest))
+  claim result == (@value() < other.value())
 
   match (@is_negative, other.is_negative) {
     (false, false) => is_nearer_zero(self, other)
@@ -223,31 +216,43 @@ pub fn Number.is_below(self, other: Number) -> Bool {
 // Giving both the same exponent could overflow, so that's only done once they're known to start at
 // the same place.
 pub fn is_nearer_zero(a: Number, b: Number) -> Bool {
-  spec lowest = min(a.exponent, b.exponent)
-  claim result == (a.count_of(lowest).abs() < b.count_of(lowest).abs())
+  claim result == (a.value().abs() < b.value().abs())
 
   if a.is_zero() or b.is_zero() { return not b.is_zero() }
 
   if a.leading_power() != b.leading_power() {
-    proof earlier_start_is_larger(a, b, lowest)
-    proof earlier_start_is_larger(b, a, lowest)
+    proof earlier_start_is_larger(a, b)
+    proof earlier_start_is_larger(b, a)
     return a.leading_power() < b.leading_power()
   }
 
   width = max(a.digits, b.digits)
+  proof same_start_goes_by_digits(a, b, width)
   mantissas.widen(a.mantissa, a.digits, width).less(mantissas.widen(b.mantissa, b.digits, width))
 }
 
-proof fn earlier_start_is_larger(a: Number, b: Number, lowest: Int) {
-  require lowest <= a.exponent, lowest <= b.exponent, b.mantissa.value() > 0
+proof fn earlier_start_is_larger(a: Number, b: Number) {
+  require b.mantissa.value() > 0
 
-  claim if a.exponent + a.digits < b.exponent + b.digits {
-    a.count_of(lowest).abs() < b.count_of(lowest).abs()
-  }
+  claim if a.exponent + a.digits < b.exponent + b.digits { a.value().abs() < b.value().abs() }
 
-  pow10_of_sum(a.digits, a.exponent - lowest)
-  pow10_of_sum(b.digits - 1, b.exponent - lowest)
+  pow10_of_sum(a.digits, a.exponent + max_place)
+  pow10_of_sum(b.digits - 1, b.exponent + max_place)
   if a.exponent + a.digits < b.exponent + b.digits {
-    pow10_grows(a.exponent + a.digits - lowest, b.exponent + b.digits - 1 - lowest)
+    pow10_grows(a.exponent + a.digits + max_place, b.exponent + b.digits - 1 + max_place)
   }
+}
+
+proof fn same_start_goes_by_digits(a: Number, b: Number, width: DigitCount) {
+  require a.exponent + a.digits == b.exponent + b.digits, a.digits <= width, b.digits <= width
+
+  spec wide_a = a.mantissa.value() * pow10(width - a.digits)
+  spec wide_b = b.mantissa.value() * pow10(width - b.digits)
+  claim (wide_a < wide_b) == (a.value().abs() < b.value().abs())
+
+  place = a.exponent + a.digits - width
+  lower_place(a.mantissa.value(), a.exponent, place)
+  lower_place(b.mantissa.value(), b.exponent, place)
+  prove a.value().abs() == exact(wide_a, place)
+  prove b.value().abs() == exact(wide_b, place)
 }

@@ -141,8 +141,6 @@ pub proof fn sheet_agrees_with_verdict(allowed: Tolerance, resolution: Reading, 
   if allowed.sheet_limits(resolution) returns sheet
       and shown.number.value() % resolution.number.value() == 0 {
     place = sheet.lower.exponent()
-    numbers.order_is_by_value(shown.number, sheet.lower.number)
-    numbers.order_is_by_value(shown.number, sheet.upper.number)
     numbers.skips_no_step(sheet.lower.number, allowed.least(), place, :up, shown.number.value())
     numbers.skips_no_step(sheet.upper.number, allowed.most(), place, :down, shown.number.value())
   }

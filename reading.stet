@@ -255,8 +255,7 @@ DifferentUnits is Shown {
 
 // Compares the exact values, so 4.70 kΩ equals 4700 Ω, and -0 V equals 0 V.
 pub fn Reading.compare(self, other: Reading) -> Order fails DifferentUnits {
-  spec lowest = min(@exponent(), other.exponent())
-  spec difference = @number.count_of(lowest) - other.number.count_of(lowest)
+  spec difference = @number.value() - other.number.value()
   claim fails == (@unit != other.unit)
   claim if succeeds {
     (result == :less) == (difference < 0) and (result == :equal) == (difference == 0)

@@ -112,8 +112,6 @@ pub fn Tolerance.verdict(self, measured: Reading) -> Verdict fails DifferentUnit
       and (result == :too_high) == (value > @most())
   }
 
-  proof numbers.order_is_by_value(measured.number, @limits.lower.number)
-  proof numbers.order_is_by_value(measured.number, @limits.upper.number)
   if measured.compare(@limits.lower) == :less { return :too_low }
   if measured.compare(@limits.upper) == :greater { :too_high } else { :within }
 }
@@ -166,7 +164,6 @@ pub fn Tolerance.sheet_limits(self, resolution: Reading) -> Limits
   place = resolution.number.leading_power()
   lower = @limits.lower.number.round_to_place(place, :up) else fail DoesNotFit {}
   upper = @limits.upper.number.round_to_place(place, :down) else fail DoesNotFit {}
-  proof numbers.order_is_by_value(upper, lower)
   if upper.is_below(lower) { fail SheetError.no_step_within }
   Limits { lower: @nominal.with_number(lower), upper: @nominal.with_number(upper) }
 }

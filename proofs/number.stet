@@ -29,25 +29,6 @@ pub proof fn needs_its_place(count: Int, place: Int, other: Int, other_place: In
   if place < other_place { lower_place(other, other_place, place) }
 }
 
-pub proof fn order_is_by_value(a: Number, b: Number) {
-  spec lowest = min(a.exponent, b.exponent)
-  claim (a.count_of(lowest) < b.count_of(lowest)) == (a.value() < b.value())
-  claim (a.count_of(lowest) == b.count_of(lowest)) == (a.value() == b.value())
-
-  lower_place(a.count(), a.exponent, lowest)
-  lower_place(b.count(), b.exponent, lowest)
-}
-
-pub proof fn size_order_is_by_value(a: Number, b: Number) {
-  spec lowest = min(a.exponent, b.exponent)
-  claim (a.count_of(lowest).abs() < b.count_of(lowest).abs()) == (a.value().abs() < b.value().abs())
-
-  lower_place(a.mantissa.value(), a.exponent, lowest)
-  lower_place(b.mantissa.value(), b.exponent, lowest)
-  prove a.value().abs() == exact(a.count_of(lowest).abs(), lowest)
-  prove b.value().abs() == exact(b.count_of(lowest).abs(), lowest)
-}
-
 proof fn is_one_and_zeros(number: Number, place: Place) {
   require number.value() == exact(1, place)
 
@@ -61,13 +42,10 @@ proof fn is_one_and_zeros(number: Number, place: Place) {
 
 // The count of 10^`place` that `round_to_place` has to find.
 spec fn Number.steps(self, place: Int, direction: Direction) -> Int {
-  if place <= @exponent { return @count_of(place) }
+  count = if @is_negative { -@mantissa.value() } else { @mantissa.value() }
+  if place <= @exponent { return count * pow10(@exponent - place) }
   step = pow10(min(place - @exponent, max_digits))
-  if direction == :down {
-    @count_of(@exponent).floor_div(step)
-  } else {
-    -(-@count_of(@exponent)).floor_div(step)
-  }
+  if direction == :down { count.floor_div(step) } else { -(-count).floor_div(step) }
 }
 
 proof fn steps_are_next(number: Number, place: Place, direction: Direction) {
