@@ -1,4 +1,8 @@
-// Decimal arithmetic on a U128, for the digits of a number without its point.
+// Decimal arithmetic on the digits of a number, without its point.
+//
+// A number keeps its digits as a mantissa, which is a U128. That's what callers get, and it leaves
+// the sign apart, as "-0.0 V" needs. But adding, and rounding up or down, go by the sign, so they
+// work on a Count. Only this module turns one into the other.
 
 import u128 { U128 }
 
@@ -14,6 +18,21 @@ pub type Count = i128 where -max_count <= it <= max_count
 // Whether `n` is written with just this many digits. Zero has one.
 pub spec fn has_digits(n: Int, count: Int) -> Bool {
   n < pow10(count) and (count == 1 or n >= pow10(count - 1))
+}
+
+pub fn to_count(is_negative: Bool, mantissa: U128) -> Count {
+  proved require mantissa.value() <= max_count
+
+  claim result == if is_negative { -mantissa.value() } else { mantissa.value() }
+
+  size = mantissa.wrap_to_i128()
+  if is_negative { -size } else { size }
+}
+
+pub fn from_count(count: Count) -> U128 {
+  claim result.value() == count.abs()
+
+  u128.wrap(count.abs())
 }
 
 pub fn from_digits(digits: [u8]) -> U128 {
@@ -97,6 +116,13 @@ pub fn drop_digits(mantissa: U128, count: DigitCount) -> U128 {
   above = step.checked_sub(below) else never
   rounds_up = above.less(below) or (above == below and kept.low % 2 == 1)
   if rounds_up { kept.checked_add(U128 { low: 1 }) else never } else { kept }
+}
+
+// Drops the last `dropped` digits of a count, rounding toward the lower value.
+pub fn floor(count: Count, dropped: DigitCount) -> Count {
+  claim result == count.floor_div(pow10(dropped))
+
+  count.floor_div(power_of_ten(dropped).wrap_to_i128())
 }
 
 fn append_digit(mantissa: U128, digit: u8) -> U128 {

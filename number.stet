@@ -62,7 +62,7 @@ pub fn Number.of_count(count: Count, exponent: Int) -> Number? {
     has_one_length(number.mantissa.value(), number.digits, mantissas.count_digits(count))
   }
 
-  if_in_range(count < 0, u128.wrap(count.abs()), mantissas.count_digits(count), exponent)
+  if_in_range(count < 0, mantissas.from_count(count), mantissas.count_digits(count), exponent)
 }
 
 fn if_in_range(is_negative: Bool, mantissa: U128, digits: DigitCount, exponent: Int) -> Number? {
@@ -83,10 +83,12 @@ pub fn Number.is_zero(self) -> Bool { @mantissa == u128.zero }
 
 // The mantissa with its sign.
 pub fn Number.count(self) -> Count {
+  claim never panics
   claim result == if @is_negative { -@mantissa.value() } else { @mantissa.value() }
 
-  size = @mantissa.wrap_to_i128()
-  if @is_negative { -size } else { size }
+  proof mantissas.counts_have_38_digits()
+  proof pow10_grows(@digits, max_digits)
+  mantissas.to_count(@is_negative, @mantissa)
 }
 
 // The power of ten that the first digit stands for.
@@ -172,10 +174,10 @@ pub fn Number.round_to_place(self, place: Int, direction: Direction) -> Number? 
   }
 
   // A step of 10^38 is longer than any mantissa, so a longer one would give the same answer.
-  step = mantissas.power_of_ten(min(place - @exponent, max_digits)).wrap_to_i128()
+  dropped = min(place - @exponent, max_digits)
   steps = match direction {
-    :down => @count().floor_div(step)
-    :up => -(-@count()).floor_div(step)
+    :down => mantissas.floor(@count(), dropped)
+    :up => -mantissas.floor(-@count(), dropped)
   }
 
   Number.of_count(steps, place)
