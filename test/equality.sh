@@ -1,41 +1,22 @@
 #!/bin/sh
 # `compare` has to be the only way for a program to compare readings. The built-in ways go field by
 # field, so they'd tell 4.70 kΩ from 4700 Ω, and put volts in order with amperes.
-set -e
+. test/support/project.sh
 
-package=$PWD
-program=$(mktemp -d)
-trap 'rm -rf "$program"' EXIT
-cd "$program"
-mkdir src
+new_project equality
 
-write_main() {
-  cat > src/main.stet <<END
-import lab/reading
-
-fn main() {
-  a = reading.parse("4.70 kΩ")
-  b = reading.parse("4700 Ω")
-  Console.print("{$1}")
-}
-END
-}
-
-head -n 1 "$package/package.stet" > package.stet
-write_main "a.compare(b)"
-stet add "$package" lab/reading
+a='reading.parse("4.70 kΩ")'
+b='reading.parse("4700 Ω")'
+write_program src/main.stet "$a.compare($b)"
 stet check
 
-expect_refused() {
-  write_main "$1"
-  if stet check > refusal.txt 2>&1; then
-    echo "a program can write $1"
-    exit 1
-  fi
-  grep "error: $2" refusal.txt
+# A program that prints $1 has to be refused with the error $2.
+expect_error() {
+  write_program src/main.stet "$1"
+  expect_refusal "a program can write $1" "error: $2" stet check
 }
 
-expect_refused "a == b" not-comparable
-expect_refused "a < b" not-comparable
-expect_refused "Set.of([a, b]).size" unmet-trait
-expect_refused "a.number == b.number" private-field
+expect_error "$a == $b" not-comparable
+expect_error "$a < $b" not-comparable
+expect_error "Set.of([$a, $b]).size" unmet-trait
+expect_error "$a.number == $b.number" private-field

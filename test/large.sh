@@ -1,15 +1,11 @@
 #!/bin/sh
 # No tolerance may stall its caller. These have up to a million terms, placed so that anything that
 # went over the whole sum for each term would take hours.
-set -e
+. test/support/project.sh
 
-package=$PWD
-program=$(mktemp -d)
-trap 'rm -rf "$program"' EXIT
-cd "$program"
-mkdir src
+new_project large
 
-cat > src/main.stet <<'END'
+write_file src/main.stet <<'END'
 import lab/reading { DoesNotFit }
 import lab/reading/tolerance
 
@@ -61,8 +57,6 @@ bad
 bad
 END
 
-head -n 1 "$package/package.stet" > package.stet
-stet add "$package" lab/reading
 stet build
 timeout 60 tmp/main > printed.txt
 diff expected.txt printed.txt

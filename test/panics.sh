@@ -2,17 +2,13 @@
 # README.md says that no call panics, and a program that imports the package has to be able to rely
 # on that. Its proof is made afresh from the package's code, so it can fail where the package's own
 # passes.
-set -e
+. test/support/project.sh
 
-package=$PWD
-program=$(mktemp -d)
-trap 'rm -rf "$program"' EXIT
-cd "$program"
-mkdir src
+new_project panics
 
 # A program can ask for the proof by a line at the top of its file, or by a claim on a function.
 write_main() {
-  cat > src/main.stet <<END
+  write_file src/main.stet <<END
 $1
 import lab/reading { Precision, Prefix }
 import lab/reading/tolerance
@@ -39,7 +35,6 @@ fn main() {
 END
 }
 
-head -n 1 "$package/package.stet" > package.stet
 write_main "" ""
 
 # A call that's added to the package has to be added above too.
@@ -51,8 +46,6 @@ do
     exit 1
   fi
 done
-
-stet add "$package" lab/reading
 
 status=0
 write_main "must not panic" ""

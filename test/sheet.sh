@@ -1,13 +1,9 @@
 #!/bin/sh
 # Runs the example on tolerances in README.md, and then has its lines for a test sheet print others.
 # A sheet has to look like the display, whatever the resolution is.
-set -e
+. test/support/project.sh
 
-package=$PWD
-program=$(mktemp -d)
-trap 'rm -rf "$program"' EXIT
-cd "$program"
-mkdir src
+new_project sheet
 
 sed -n '/^## Tolerances/,/^```$/p' "$package/README.md" | sed '1,/^```stet/d; $d' > example.txt
 {
@@ -27,7 +23,7 @@ fn main() {
   print_sheet("1013 hPa ± 0.5 %", "1000 Pa")
 }
 END
-} > src/main.stet
+} | write_file src/main.stet
 
 # The example says in its comments what it prints.
 sed -n 's|.*Console.print.*  // ||p' example.txt > expected.txt
@@ -39,8 +35,6 @@ cat >> expected.txt <<'END'
 1010 hPa to 1010 hPa
 END
 
-head -n 1 "$package/package.stet" > package.stet
-stet add "$package" lab/reading
 stet build --dev
 tmp/main > printed.txt
 diff expected.txt printed.txt
