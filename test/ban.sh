@@ -1,16 +1,167 @@
 #!/bin/sh
-# Adds the package to a program that bans the float conversion in a block of its own. The program
-# has to build and run with the exact calls, and stop building once it converts.
-set -e
+# Tries the ban on to_float_lossy. Each function that's run at the end tries one thing about it, in
+# a project of its own.
+. test/support/project.sh
 
-package=$PWD
-program=$(mktemp -d)
-trap 'rm -rf "$program"' EXIT
-cd "$program"
-mkdir src
+# These lines are copied from README.md, as a user would copy them.
+ban=$(sed -n '/^limits$/,/^```/p' "$package/README.md" | grep '^  ')
+ban_for_old_copy="  $(grep -o 'only deps/old[^`]*' "$package/README.md")"
 
-write_main() {
-  cat > src/main.stet <<END
+# Adds a block with the lines $1 to package.stet, for the path $2, or else for the whole project.
+add_limits() { printf 'limits%s\n%s\n' "${2:+ $2}" "$1" >> package.stet; }
+
+exact='reading.parse("1.00000000000000000001 V")'
+converted="reading.to_float_lossy($exact)"
+
+# The ban for the whole project stops a call in any program, in its modules and in its packages.
+reaches_every_caller() {
+  # This is a library that converts, as one for plotting would.
+  new_project plot
+  write_file plot.stet <<'STET'
+pub module
+
+import lab/reading { ParseError, TooLargeForFloat }
+
+pub fn height(text: Str) -> F64 fails ParseError | TooLargeForFloat uses reading.to_float_lossy {
+  reading.to_float_lossy(reading.parse(text))
+}
+STET
+  stet check
+
+  # This project grants that library the conversion, so only the ban stands in its way.
+  new_project callers
+  write_program src/main.stet "$exact"
+  stet add "$work/plot" lab/plot
+  awk '1; /^package lab\/plot/ { print "  may use reading.to_float_lossy" }' package.stet > granted
+  mv granted package.stet
+  add_limits "$ban"
+  stet check
+
+  for main in src/main.stet src/trim/main.stet; do
+    write_program $main "$converted"
+    expect_banned "$main"
+
+    sed 1,2d "$work/plot/plot.stet" | write_file src/plot.stet
+    write_program $main 'plot.height("1.1 V")' /src/plot
+    expect_banned "a module that $main imports"
+    rm src/plot.stet
+
+    write_program $main 'plot.height("1.1 V")' lab/plot
+    expect_banned "a package that $main imports"
+
+    write_program $main "$exact"
+  done
+
+  cd "$work/plot"
+  add_limits "$ban"
+  expect_banned "a library"
+}
+
+expect_banned() {
+  expect_refusal "the ban in README.md doesn't reach $1" \
+    "over-limits.*to_float_lossy, which (only deps/lab.reading may|no line allows it to) use" \
+    stet check
+}
+
+# README.md's steps reach every kind of program, whichever ones have limits of their own.
+reaches_every_kind_of_program() {
+  new_project kinds
+  main='fn main() { Console.print(shown("1.1 V")) }'
+  write_converter src/main.stet "$main"
+  write_converter src/trim/main.stet "$main"
+  write_converter tools/loose.stet "$main"
+  write_converter tools/copy.stet "$main" old/reading
+  write_converter hosts/python.stet 'export fn height(text: Str) -> Text { shown(text) }'
+  write_converter site/src/app.stet 'view Page() { <main>{shown("1.1 V")}</main> }'
+  echo '<!doctype html><title>Plot</title>%SCRIPTS%' > site/index.html
+  printf '\nui site/\n' >> package.stet
+  stet add "$package" old/reading
+  cp package.stet unlimited
+  stet check
+
+  for blocks in "" src/main.stet src/trim src tools/loose.stet "src/main.stet tools" hosts site; do
+    cp unlimited package.stet
+    follow_steps $blocks
+    stet check > refusal.txt 2>&1 || true
+    for file in src/main src/trim/main tools/loose tools/copy hosts/python site/src/app; do
+      if ! grep -q "^$file.stet:.*over-limits.* uses [a-z]*/reading.to_float_lossy" refusal.txt; then
+        echo "with blocks for \"$blocks\", the ban in README.md doesn't reach $file.stet"
+        exit 1
+      fi
+    done
+  done
+}
+
+# Writes the file $1, whose code $2 converts by calling `shown`. It imports $3, or else the package.
+write_converter() {
+  write_file "$1" <<STET
+import ${3:-lab/reading}
+
+fn shown(text: Str) -> Text { "{reading.to_float_lossy(reading.parse(text))}" catch _ { "" } }
+
+$2
+STET
+}
+
+# Follows README.md's steps in a project that has a block for each of these paths.
+follow_steps() {
+  lines=$(printf '%s\n%s' "$ban" "$ban_for_old_copy")
+  if [ $# = 0 ]; then
+    add_limits "$lines"
+    return
+  fi
+
+  case "$*" in *src* | *tools*) ;; *) set -- "$@" src/main.stet ;; esac
+  case "$*" in *hosts*) ;; *) set -- "$@" hosts ;; esac
+  case "$*" in *site*) ;; *) set -- "$@" site ;; esac
+  for path in "$@"; do add_limits "$lines" "$path"; done
+}
+
+# From one program's block, the ban stops the build of that program and of one with no block. Both
+# still build and run with the exact calls.
+stops_only_the_builds_that_convert() {
+  new_project builds
+  write_program src/log/main.stet "$exact"
+  write_program src/trim/main.stet "$exact"
+  add_limits "$(printf '  may read data/last.txt\n%s' "$ban")" src/log/main.stet
+
+  for name in log trim; do
+    write_program src/$name/main.stet "$converted"
+    expect_refusal "src/$name still builds" "error: over-limits.*to_float_lossy" \
+      stet build --dev src/$name/main.stet -o tmp/$name
+
+    write_program src/$name/main.stet "$exact"
+    stet build --dev src/$name/main.stet -o tmp/$name
+    test "$(tmp/$name)" = "1.00000000000000000001 V"
+  done
+}
+
+# README.md warns against a `nobody` line, since it misses the project's other programs. But it used
+# to advise one, so that has to keep binding its own program. A ban on all opt-outs has to as well,
+# which shows that the conversion is marked as one.
+nobody_line_binds_its_own_program() {
+  new_project nobody
+  cp package.stet unlimited
+
+  for banned in "lab/reading.to_float_lossy" "other opt-outs"; do
+    cp unlimited package.stet
+    write_report "reading.to_float_lossy(measured)"
+    stet build
+    test "$(tmp/main)" = "4.70 kΩ, equal, 4705"
+
+    add_limits "  nobody may use $banned" src/main.stet
+    expect_refusal "a ban on $banned didn't stop the conversion" "over-limits.*to_float_lossy" \
+      stet build
+
+    write_report "measured.rescale(:base).plain_number()"
+    stet build
+    test "$(tmp/main)" = "4.70 kΩ, equal, 4705"
+  done
+}
+
+# Writes a program that makes some exact calls, and then prints the expression $1.
+write_report() {
+  write_file src/main.stet <<STET
 import lab/reading
 
 fn main() {
@@ -18,25 +169,10 @@ fn main() {
   order = measured.round(3).compare(reading.parse("4700 ohm"))
   Console.print("{measured.format(3)}, {order}, {$1}")
 }
-END
+STET
 }
 
-for ban in "lab/reading.to_float_lossy" "other opt-outs"; do
-  rm -rf deps
-  head -n 1 "$package/package.stet" > package.stet
-  write_main "reading.to_float_lossy(measured)"
-  stet add "$package" lab/reading
-  stet build
-  test "$(tmp/main)" = "4.70 kΩ, equal, 4705"
-
-  printf 'limits src/main.stet\n  nobody may use %s\n' "$ban" >> package.stet
-  if stet build > refusal.txt 2>&1; then
-    echo "a ban on $ban didn't stop the conversion"
-    exit 1
-  fi
-  grep "over-limits.*to_float_lossy" refusal.txt
-
-  write_main "measured.rescale(:base).plain_number()"
-  stet build
-  test "$(tmp/main)" = "4.70 kΩ, equal, 4705"
-done
+reaches_every_caller
+reaches_every_kind_of_program
+stops_only_the_builds_that_convert
+nobody_line_binds_its_own_program
