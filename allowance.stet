@@ -4,7 +4,7 @@ import unicode
 import ./grammar
 import ./notation
 import ./number as numbers { Number, Place, exact }
-import ./reading { DifferentUnits, ParseError, Reading }
+import ./reading { DifferentUnits, ParseError, Reading, Unit }
 import ./quoting { quoted }
 import ./scanning
 import ./sum { Sum }
@@ -29,17 +29,15 @@ spec fn Term.has_minus(self) -> Bool {
   }
 }
 
-// Whether no term that may have meant a smaller prefix is greater than the nominal's size.
-pub spec fn Allowance.is_plausible(self, nominal: Number) -> Bool {
-  every term in @terms { term.is_plausible(nominal) }
+pub spec fn Allowance.has_doubtful_term(self, nominal: Number) -> Bool {
+  any term in @terms { term.is_doubtful(nominal) }
 }
 
-spec fn Term.is_plausible(self, nominal: Number) -> Bool {
-  if self is :fixed(amount) and grammar.may_mean_less(amount.prefix(), amount.unit()) {
-    amount.number.value() <= nominal.value().abs()
-  } else {
-    true
-  }
+// Whether the term has a doubtful prefix, and is greater than the nominal's size.
+spec fn Term.is_doubtful(self, nominal: Number) -> Bool {
+  self is :fixed(amount)
+    and grammar.is_doubtful_prefix(amount.prefix(), amount.unit())
+    and amount.number.value() > nominal.value().abs()
 }
 
 // The exact value of the allowance, for this nominal.
@@ -90,7 +88,7 @@ AllowanceError is Shown {
 // Reads one term, or several that are joined by "+" in parentheses.
 pub fn Allowance.parse(text: Str, nominal: Reading) -> Allowance
     fails AllowanceError | DifferentUnits {
-  claim if succeeds { result.is_plausible(nominal.number) }
+  claim if succeeds { not result.has_doubtful_term(nominal.number) }
 
   trimmed = unicode.trim(text)
   opened = trimmed.strip_prefix("(") else return Allowance { terms: [parse_term(trimmed, nominal)] }
@@ -109,33 +107,46 @@ pub fn Allowance.parse(text: Str, nominal: Reading) -> Allowance
 
 fn parse_term(text: Str, nominal: Reading) -> Term fails AllowanceError | DifferentUnits {
   claim if succeeds { not result.has_minus() }
-  claim if succeeds { result.is_plausible(nominal.number) }
+  claim if succeeds { not result.is_doubtful(nominal.number) }
   claim if succeeds and result is :fixed(amount) { amount.unit() == nominal.unit() }
 
   (numeral, symbol) = scanning.split_off_symbol(text)
-  if numeral.is_empty() and symbol.is_empty() { fail AllowanceError.missing_term }
-  if numeral.starts_with("+") or numeral.starts_with("-") { fail AllowanceError.signed_term }
-  if symbol.bytes.find_in(ascii_set("(+)")) is not none { fail AllowanceError.bad_parentheses }
+  check_marks(numeral, symbol)
+  if Ratio.of(symbol) is some(ratio) { return :share(parse_parts(numeral), ratio) }
 
-  if Ratio.all.first_where(ratio => ratio.symbol == symbol or ratio.capitals == symbol)
-      is some(ratio) {
-    written = scanning.split_numeral(numeral) else fail AllowanceError.bad_term(:bad_number)
-    number = reading.read_number(written, :base) catch e { fail AllowanceError.bad_term(e) }
-    return :share(number, ratio)
-  }
-
-  amount = reading.parse(text) catch e { fail AllowanceError.bad_term(e) }
-  if amount.unit() != nominal.unit() {
-    fail DifferentUnits { left: amount.unit(), right: nominal.unit() }
-  }
-
-  // If "10 V ± 5 MV" was written for millivolts, taking it at its word would pass 500 V.
-  if units.may_mean_less(amount.prefix(), amount.unit())
-      and numbers.is_nearer_zero(nominal.number, amount.number) {
-    fail AllowanceError.doubtful_prefix(symbol)
-  }
-
+  amount = parse_amount(text, nominal.unit())
+  if is_doubtful(amount, nominal.number) { fail AllowanceError.doubtful_prefix(symbol) }
   :fixed(amount)
+}
+
+// Refuses a term that's empty, has a sign, or holds a mark that belongs between terms.
+fn check_marks(numeral: Str, symbol: Str) fails AllowanceError {
+  if numeral.is_empty() and symbol.is_empty() { fail :missing_term }
+  if numeral.starts_with("+") or numeral.starts_with("-") { fail :signed_term }
+  if symbol.bytes.find_in(ascii_set("(+)")) is not none { fail :bad_parentheses }
+}
+
+fn Ratio.of(symbol: Str) -> Ratio? {
+  Ratio.all.first_where(ratio => ratio.symbol == symbol or ratio.capitals == symbol)
+}
+
+// Reads the number of a share, such as the 35 of "35 ppm".
+fn parse_parts(numeral: Str) -> Number fails AllowanceError {
+  written = scanning.split_numeral(numeral) else fail :bad_term(:bad_number)
+  reading.read_number(written, :base) catch e { fail :bad_term(e) }
+}
+
+// Reads a fixed amount, such as "50 µV", which has to be in this unit.
+fn parse_amount(text: Str, unit: Unit) -> Reading fails AllowanceError | DifferentUnits {
+  amount = reading.parse(text) catch e { fail AllowanceError.bad_term(e) }
+  if amount.unit() != unit { fail DifferentUnits { left: amount.unit(), right: unit } }
+  amount
+}
+
+// If "10 V ± 5 MV" was written for millivolts, taking it at its word would pass 500 V.
+fn is_doubtful(amount: Reading, nominal: Number) -> Bool {
+  units.is_doubtful_prefix(amount.prefix(), amount.unit())
+    and numbers.is_nearer_zero(nominal, amount.number)
 }
 
 pub table Side | sign: Int {

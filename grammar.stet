@@ -218,7 +218,7 @@ pub proof fn small_letters_keep_their_meaning(symbol: [u8], prefix: Prefix, unit
 
 // Whether this prefix and unit are written just as a smaller prefix would be in capitals, as MV is
 // for mV.
-pub spec fn may_mean_less(prefix: Prefix, unit: Unit) -> Bool {
+pub spec fn is_doubtful_prefix(prefix: Prefix, unit: Unit) -> Bool {
   capitalizes_unit(unit.symbol, unit) and any smaller: Prefix {
     si_power(smaller) < si_power(prefix) and capitalizes_prefix(prefix.symbol, smaller)
   }

@@ -15,7 +15,7 @@ pub type Tolerance { nominal: Reading, sides: Sides, limits: Limits }
   claim @is_limit(@limits.lower) and @limits.lower.number.states(@least(), @nominal.exponent())
   claim @is_limit(@limits.upper) and @limits.upper.number.states(@most(), @nominal.exponent())
   // If "5 MV" was written for millivolts, it never allows more than the nominal's size.
-  claim every side: Side { @sides.on(side).is_plausible(@nominal.number) }
+  claim every side: Side { not @sides.on(side).has_doubtful_term(@nominal.number) }
 
 // The exact value of the nominal less its lower allowance.
 internal spec fn Tolerance.least(self) -> Int {

@@ -151,10 +151,10 @@ pub fn everyday(symbol: Str) -> Everyday? {
   Everyday.all.first_where(known => known.capitals == symbol)
 }
 
-// Whether this prefix and unit are written just as a smaller prefix would be in capitals. MV may
-// be meant for mV, but MHz isn't in capitals, and GV can only be giga.
-pub fn may_mean_less(prefix: Prefix, unit: Unit) -> Bool {
-  claim result == grammar.may_mean_less(prefix, unit)
+// A prefix is doubtful if, with this unit, it's written just as a smaller one would be in capitals.
+// MV may be meant for mV, but MHz isn't in capitals, and GV can only be giga.
+pub fn is_doubtful_prefix(prefix: Prefix, unit: Unit) -> Bool {
+  claim result == grammar.is_doubtful_prefix(prefix, unit)
 
   prefix is :mega | :peta | :zetta | :yotta | :ronna | :quetta and unit.is_in_capitals(unit.symbol)
 }

@@ -31,7 +31,7 @@ test "a term in any symbol is refused just when it's doubtful and greater than t
     nominal = "{sign}2E{symbol.prefix.power} {symbol.unit.symbol}"
     for number in ["0", "1.999", "2.000", "2.001"] {
       text = "{nominal} {form.replace("T", "{number} {symbol.text}")}"
-      if number == "2.001" and spellings.is_doubtful(symbol.prefix, symbol.unit) {
+      if number == "2.001" and spellings.is_doubtful_prefix(symbol.prefix, symbol.unit) {
         expect tolerance.parse(text) fails AllowanceError.doubtful_prefix(symbol.text)
       } else {
         written = tolerance.parse(text).text()

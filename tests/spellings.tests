@@ -66,7 +66,7 @@ pub fn in_capitals(spelling: Str) -> Text {
 }
 
 // Whether a term with this prefix and unit is refused if it's greater than its nominal's size.
-pub fn is_doubtful(prefix: Prefix, unit: Unit) -> Bool {
+pub fn is_doubtful_prefix(prefix: Prefix, unit: Unit) -> Bool {
   ["M", "P", "Z", "Y", "R", "Q"].has(of_prefix(prefix)[0])
     and not of_unit(unit)[0].bytes.any(byte => byte is 'a'..='z')
 }

@@ -87,20 +87,20 @@ fn Case.fits(self) -> Bool {
 }
 
 // Whether it has a term like "5 MV" that's greater than the nominal's size.
-fn Case.is_doubtful(self) -> Bool {
+fn Case.has_doubtful_term(self) -> Bool {
   nominal = @nominal()
   size = Exact { ..Exact.of(nominal), count: Exact.of(nominal).count.abs() }
   (@upper + (@lower else [])).any(term => {
     term.kind is :fixed(prefix)
-      and spellings.is_doubtful(prefix, :volt)
+      and spellings.is_doubtful_prefix(prefix, :volt)
       and size.is_below(term.value(nominal))
   })
 }
 
-fn Case.is_accepted(self) -> Bool { not @is_doubtful() and @fits() }
+fn Case.is_accepted(self) -> Bool { not @has_doubtful_term() and @fits() }
 
 test "a tolerance is written as it was read, and reads back the same" (case: Case) {
-  if case.is_doubtful() {
+  if case.has_doubtful_term() {
     expect tolerance.parse(case.typed()) fails AllowanceError.doubtful_prefix(_)
     expect tolerance.parse(case.written()) fails AllowanceError.doubtful_prefix(_)
   } else if case.fits() {
