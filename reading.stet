@@ -43,16 +43,20 @@ ParseError is Shown {
       :out_of_range => "a reading has to be between 1E-{max_power} and 1E{max_power} in size"
       :missing_unit => "a reading needs a unit after its number"
       :unknown_unit(symbol) => "{quoted(symbol)} isn't a known unit, with or without a prefix"
-      :ambiguous_unit(symbol) => {
-        if units.everyday(symbol) is some(known) {
-          advice = "write {known.si_symbol} if you meant {known.si_name}"
-          return "{quoted(symbol)} may mean {known.often}, so {advice}"
-        }
+      :ambiguous_unit(symbol) => why_ambiguous(symbol)
+    }
+  }
+}
 
-        meanings = units.meanings_in_capitals(symbol)
-        choices = meanings.map(((prefix, unit)) => "{prefix.symbol}{unit.symbol}").join(" or ")
-        "{quoted(symbol)} could be {choices}, and its capitals don't say which"
-      }
+fn why_ambiguous(symbol: Str) -> Text {
+  match units.read_capitals(symbol) {
+    :everyday(known) => {
+      advice = "write {known.si_symbol} if you meant {known.si_name}"
+      "{quoted(symbol)} may mean {known.often}, so {advice}"
+    }
+    :si(meanings) => {
+      choices = meanings.map(((prefix, unit)) => "{prefix.symbol}{unit.symbol}").join(" or ")
+      "{quoted(symbol)} could be {choices}, and its capitals don't say which"
     }
   }
 }
@@ -100,17 +104,19 @@ fn meaning_of(symbol: Str) -> (Prefix, Unit) fails ParseError {
   // The SI's meaning comes first, or "5 MV" wouldn't read back as the megavolts it was written for.
   if units.read_symbol(symbol) is some(meaning) { return meaning }
 
-  // Whoever writes "5 FT" is unlikely to mean femtoteslas.
-  if units.everyday(symbol) is not none { fail :ambiguous_unit(symbol) }
+  match units.read_capitals(symbol) {
+    // Whoever writes "5 FT" is unlikely to mean femtoteslas.
+    :everyday(_) => fail :ambiguous_unit(symbol)
+    :si(meanings) => {
+      if meanings.is_empty() { fail :unknown_unit(symbol) }
+      prove grammar.capitalizes(symbol, meanings[0].0, meanings[0].1)
+      prove if meanings.size > 1 { grammar.capitalizes(symbol, meanings[1].0, meanings[1].1) }
 
-  meanings = units.meanings_in_capitals(symbol)
-  if meanings.is_empty() { fail :unknown_unit(symbol) }
-  prove grammar.capitalizes(symbol, meanings[0].0, meanings[0].1)
-  prove if meanings.size > 1 { grammar.capitalizes(symbol, meanings[1].0, meanings[1].1) }
-
-  // A guess at "MOHM" could be wrong by a factor of a billion.
-  if meanings.size > 1 { fail :ambiguous_unit(symbol) }
-  meanings[0]
+      // A guess at "MOHM" could be wrong by a factor of a billion.
+      if meanings.size > 1 { fail :ambiguous_unit(symbol) }
+      meanings[0]
+    }
+  }
 }
 
 // The number that's written under a prefix, if it's within the limits on digits and size.

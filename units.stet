@@ -105,7 +105,7 @@ fn Prefix.capitals(self) -> Text {
 
 // Every prefix and unit that's written as `symbol` in capitals. "KHZ" can only be kHz, but "MHZ" is
 // both mHz and MHz.
-pub fn meanings_in_capitals(symbol: Str) -> List<(Prefix, Unit)> {
+fn meanings_in_capitals(symbol: Str) -> List<(Prefix, Unit)> {
   claim every p: Prefix, u: Unit { result.has((p, u)) == capitalizes(symbol, p, u) }
 
   // The first isn't repeated, so a longer list has a second meaning.
@@ -145,10 +145,19 @@ pub table Everyday | capitals: Str | often: Str            | si_symbol: Str | si
   m                | "M"           | "megohms (MΩ)"        | "m"            | "meters"
 }
 
-pub fn everyday(symbol: Str) -> Everyday? {
+fn everyday(symbol: Str) -> Everyday? {
   claim (result is not none) == grammar.is_everyday(symbol)
 
   Everyday.all.first_where(known => known.capitals == symbol)
+}
+
+// What a symbol in capitals may stand for. With an everyday meaning, the SI's don't count.
+pub type Capitals = everyday(Everyday) | si(List<(Prefix, Unit)>)
+
+// The refusal of a symbol and its message both go by this, so they can't differ on the reason.
+pub fn read_capitals(symbol: Str) -> Capitals {
+  if everyday(symbol) is some(known) { return :everyday(known) }
+  :si(meanings_in_capitals(symbol))
 }
 
 // A prefix is doubtful if, with this unit, it's written just as a smaller one would be in capitals.
