@@ -101,9 +101,9 @@ pub fn widen(mantissa: U128, digits: DigitCount, width: DigitCount) -> U128 {
   mantissa.checked_mul(power_of_ten(width - digits)) else never
 }
 
-// Whether `rounded` is the multiple of `step` that's nearest to `exact`, or the even one of two.
-pub spec fn is_nearest_even(rounded: Int, exact: Int, step: Int) -> Bool {
-  twice_error = 2 * (rounded * step - exact)
+// Whether `rounded` is the multiple of `step` that's nearest to `original`, or the even one of two.
+pub spec fn is_nearest_even(rounded: Int, original: Int, step: Int) -> Bool {
+  twice_error = 2 * (rounded * step - original)
   -step <= twice_error <= step and (rounded % 2 == 0 or -step < twice_error < step)
 }
 

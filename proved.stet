@@ -59,13 +59,13 @@ pub proof fn format_never_misleads(measured: Reading, digits: Precision) {
   pow10_of_sum(carry, dropped)
 }
 
-spec fn is_close(shown: Reading, exact: Reading) -> Bool {
-  last_place = pow10(shown.exponent() - exact.exponent())
-  error = shown.mantissa().value() * last_place - exact.mantissa().value()
-  shown.exponent() >= exact.exponent()
+spec fn is_close(shown: Reading, measured: Reading) -> Bool {
+  last_place = pow10(shown.exponent() - measured.exponent())
+  error = shown.mantissa().value() * last_place - measured.mantissa().value()
+  shown.exponent() >= measured.exponent()
     and 2 * error.abs() <= last_place
-    and shown.is_negative() == exact.is_negative()
-    and shown.unit() == exact.unit()
+    and shown.is_negative() == measured.is_negative()
+    and shown.unit() == measured.unit()
 }
 
 // A reading that's sent under any other prefix arrives with the same digits and value.
