@@ -1,6 +1,7 @@
 // An exact decimal number that knows how many of its digits are significant.
 
-part rounding, proofs/number, proofs/rounding
+part ordering, rounding
+part proofs/number, proofs/ordering, proofs/rounding
 
 import u128 { U128 }
 import ./grammar { Numeral }
@@ -120,59 +121,4 @@ pub spec fn Number.is_minus_zero(self) -> Bool { @is_negative and @mantissa.valu
 // Whether the number has this value, and ends at 10^`place` or only as much further as that needs.
 pub spec fn Number.states(self, value: Int, place: Int) -> Bool {
   @value() == value and (@exponent == place or (@exponent < place and @mantissa.value() % 10 != 0))
-}
-
-pub fn Number.is_below(self, other: Number) -> Bool {
-  claim result == (@value() < other.value())
-
-  match (@is_negative, other.is_negative) {
-    (false, false) => is_nearer_zero(self, other)
-    (true, true) => is_nearer_zero(other, self)
-    (true, false) => not (@is_zero() and other.is_zero())
-    (false, true) => false
-  }
-}
-
-// Giving both the same exponent could overflow, so that's only done once they're known to start at
-// the same place.
-pub fn is_nearer_zero(a: Number, b: Number) -> Bool {
-  claim result == (a.value().abs() < b.value().abs())
-
-  if a.is_zero() or b.is_zero() { return not b.is_zero() }
-
-  if a.leading_power() != b.leading_power() {
-    proof earlier_start_is_larger(a, b)
-    proof earlier_start_is_larger(b, a)
-    return a.leading_power() < b.leading_power()
-  }
-
-  width = max(a.digits, b.digits)
-  proof same_start_goes_by_digits(a, b, width)
-  mantissas.widen(a.mantissa, a.digits, width).less(mantissas.widen(b.mantissa, b.digits, width))
-}
-
-proof fn earlier_start_is_larger(a: Number, b: Number) {
-  require b.mantissa.value() > 0
-
-  claim if a.exponent + a.digits < b.exponent + b.digits { a.value().abs() < b.value().abs() }
-
-  pow10_of_sum(a.digits, a.exponent + max_place)
-  pow10_of_sum(b.digits - 1, b.exponent + max_place)
-  if a.exponent + a.digits < b.exponent + b.digits {
-    pow10_grows(a.exponent + a.digits + max_place, b.exponent + b.digits - 1 + max_place)
-  }
-}
-
-proof fn same_start_goes_by_digits(a: Number, b: Number, width: DigitCount) {
-  require a.exponent + a.digits == b.exponent + b.digits, a.digits <= width, b.digits <= width
-
-  spec wide_a = a.mantissa.value() * pow10(width - a.digits)
-  spec wide_b = b.mantissa.value() * pow10(width - b.digits)
-  claim (wide_a < wide_b) == (a.value().abs() < b.value().abs())
-
-  place = a.exponent + a.digits - width
-  lower_place(a.mantissa.value(), a.exponent, place)
-  lower_place(b.mantissa.value(), b.exponent, place)
-  prove a.value().abs() == exact(wide_a, place)
-  prove b.value().abs() == exact(wide_b, place)
 }
