@@ -164,11 +164,13 @@ pub fn Allowance.limit(self, nominal: Number, side: Side) -> Number? {
   }
 
   claim if result is some(number) {
-    number.states(value, nominal.exponent) and not number.is_minus_zero()
+    number.value() == value
+      and number.is_trimmed_to(nominal.exponent)
+      and not number.is_minus_zero()
   }
 
   claim every number: Number {
-    if number.states(value, nominal.exponent) { result is not none }
+    if number.value() == value and number.is_trimmed_to(nominal.exponent) { result is not none }
   }
 
   var lowest: Place = nominal.exponent

@@ -1,4 +1,5 @@
-// An exact decimal number that knows how many of its digits are significant.
+// An exact decimal number that knows how many of its digits are significant. This file says
+// what one is worth and how to make one, and its parts compare and round them.
 
 part ordering, rounding
 part proofs/number, proofs/ordering, proofs/rounding
@@ -30,6 +31,26 @@ pub type Number {
 spec fn is_in_range(mantissa: Int, digits: Int, exponent: Int) -> Bool {
   leading = exponent + digits - 1
   -max_power <= leading <= max_power and (leading < max_power or mantissa <= pow10(digits - 1))
+}
+
+// The exact value of count × 10^`place`, as a count of the lowest Place. That makes whole numbers
+// of all the values that claims speak of, so that they can be added and compared.
+pub spec fn exact(count: Int, place: Int) -> Int { count * pow10(place + max_place) }
+
+pub spec fn Number.value(self) -> Int {
+  exact(if @is_negative { -@mantissa.value() } else { @mantissa.value() }, @exponent)
+}
+
+pub spec fn Number.is_minus_zero(self) -> Bool { @is_negative and @mantissa.value() == 0 }
+
+// Whether the number ends at 10^`place`, or only as much further down as its value needs.
+pub spec fn Number.is_trimmed_to(self, place: Int) -> Bool {
+  @exponent == place or (@exponent < place and @mantissa.value() % 10 != 0)
+}
+
+// What the number's text has to say, under a prefix that stands for 10^`power`.
+pub spec fn Number.numeral(self, power: Int) -> Numeral {
+  Numeral { is_negative: @is_negative, mantissa: @mantissa.value(), exponent: @exponent - power }
 }
 
 // Makes a number from its significant digits, of which zero has none. Returns none if it's out of
@@ -75,11 +96,6 @@ fn if_in_range(is_negative: Bool, mantissa: U128, digits: DigitCount, exponent: 
   Number { is_negative, mantissa, digits, exponent }
 }
 
-// What the number's text has to say, under a prefix that stands for 10^`power`.
-pub spec fn Number.numeral(self, power: Int) -> Numeral {
-  Numeral { is_negative: @is_negative, mantissa: @mantissa.value(), exponent: @exponent - power }
-}
-
 pub fn Number.is_zero(self) -> Bool { @mantissa == u128.zero }
 
 // The mantissa with its sign.
@@ -106,19 +122,4 @@ pub fn Number.is_power_of_ten(self) -> Bool {
 
   proof lower_place(1, @leading_power(), @exponent)
   not @is_negative and @mantissa == mantissas.power_of_ten(@digits - 1)
-}
-
-// The exact value of count × 10^`place`, as a count of the lowest Place. That makes whole numbers
-// of all the values that claims speak of, so that they can be added and compared.
-pub spec fn exact(count: Int, place: Int) -> Int { count * pow10(place + max_place) }
-
-pub spec fn Number.value(self) -> Int {
-  exact(if @is_negative { -@mantissa.value() } else { @mantissa.value() }, @exponent)
-}
-
-pub spec fn Number.is_minus_zero(self) -> Bool { @is_negative and @mantissa.value() == 0 }
-
-// Whether the number has this value, and ends at 10^`place` or only as much further as that needs.
-pub spec fn Number.states(self, value: Int, place: Int) -> Bool {
-  @value() == value and (@exponent == place or (@exponent < place and @mantissa.value() % 10 != 0))
 }

@@ -77,11 +77,11 @@ pub fn Sum.to_number(self, place: Place) -> Number? {
   require place >= @lowest
 
   claim if result is some(number) {
-    number.states(@value(), place) and not number.is_minus_zero()
+    number.value() == @value() and number.is_trimmed_to(place) and not number.is_minus_zero()
   }
 
   claim every number: Number {
-    if number.states(@value(), place) { result is not none }
+    if number.value() == @value() and number.is_trimmed_to(place) { result is not none }
   } by {
     ends_in_one_place(self, place, number)
   }

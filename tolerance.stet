@@ -12,8 +12,10 @@ import ./reading { DifferentUnits, DoesNotFit, ParseError, Reading }
 import ./scanning
 
 pub type Tolerance { nominal: Reading, sides: Sides, limits: Limits }
-  claim @is_limit(@limits.lower) and @limits.lower.number.states(@least(), @nominal.exponent())
-  claim @is_limit(@limits.upper) and @limits.upper.number.states(@most(), @nominal.exponent())
+  claim @is_limit(@limits.lower) and @is_limit(@limits.upper)
+  claim @limits.lower.number.value() == @least() and @limits.upper.number.value() == @most()
+  claim @limits.lower.number.is_trimmed_to(@nominal.exponent())
+  claim @limits.upper.number.is_trimmed_to(@nominal.exponent())
   // If "5 MV" was written for millivolts, it never allows more than the nominal's size.
   claim every side: Side { not @sides.on(side).has_doubtful_term(@nominal.number) }
 

@@ -75,7 +75,7 @@ proof fn zeros_below_add_nothing(sum: Sum, place: Int) {
 }
 
 proof fn ends_in_one_place(sum: Sum, place: Int, number: Number) {
-  require place >= sum.lowest, number.states(sum.value(), place)
+  require place >= sum.lowest, number.value() == sum.value(), number.is_trimmed_to(place)
 
   spec count = sum.shortest(place).0
   spec end = sum.shortest(place).1
