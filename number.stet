@@ -12,7 +12,9 @@ import ./mantissa as mantissas { Count, DigitCount, has_digits, max_digits }
 // gigabytes to write out.
 pub const max_power = 32_000
 
-// A power of ten. This takes in every place of a Number, and of a product of two.
+// A power of ten. This takes in every place of a Number, and of a share of one. A Number may end 37
+// places below its range, so a product of two may end 74 below twice that, and ppm takes it 6
+// further. The 100 is those 80, rounded up.
 pub const max_place = 2 * max_power + 100
 pub type Place = Int where -max_place <= it <= max_place
 

@@ -19,7 +19,9 @@ pub type Tolerance { nominal: Reading, sides: Sides, limits: Limits }
   // If "5 MV" was written for millivolts, it never allows more than the nominal's size.
   claim every side: Side { not @sides.on(side).has_doubtful_term(@nominal.number) }
 
-// The exact value of the nominal less its lower allowance.
+// The exact value of the nominal less its lower allowance. This and `most` pick their sides without
+// `Sides.on` on purpose. The limits are worked out through that, so if it swapped the sides, the
+// claims above would fail.
 internal spec fn Tolerance.least(self) -> Int {
   match @sides {
     :both(lower) | :apart(_, lower) => @nominal.number.value() - lower.value(@nominal.number)

@@ -17,8 +17,13 @@ fn quoted(symbol: Str) -> Text {
   "\"{all.first_items(20).join("")}{if all.size > 20 { "..." } else { "" }}\""
 }
 
+// README.md gives no figure for "short". A quoted symbol takes 205 bytes at most, and a tolerance's
+// refusal puts up to 107 around that. The rest is room to reword it.
+const max_message_size = 330
+
 fn is_one_short_line(message: Str) -> Bool {
-  message.size <= 330 and message.char_list().all(shown => is_legible(Int(shown)) or shown == '±')
+  message.size <= max_message_size
+    and message.char_list().all(shown => is_legible(Int(shown)) or shown == '±')
 }
 
 test "every message that holds a symbol quotes it" (start: Text, rest: List<Char>) {
