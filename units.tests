@@ -1,4 +1,4 @@
-import ./tests/spellings
+import ./tests/support/spellings
 
 test read_symbol {
   "V"   => (:base, :volt)

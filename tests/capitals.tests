@@ -2,7 +2,7 @@
 
 import ../reading
 import ../tolerance { AllowanceError }
-import ./spellings
+import ./support/spellings
 
 fn mixtures(symbol: Str) -> List<Text> {
   var starts: List<Text> = [""]

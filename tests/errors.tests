@@ -1,8 +1,8 @@
 // Subtraction, tried on generated readings against the model.
 
 import ../reading { DoesNotFit }
-import ./exact { Exact }
-import ./model { Sample, contents }
+import ./support/exact { Exact }
+import ./support/model { Sample, contents }
 
 // Two samples are seldom near enough to subtract, so the second is placed by the first.
 type Gap = Int where -42 <= it <= 42

@@ -1,7 +1,8 @@
 // The rules in NOTES.md, tried on generated readings.
 
 import ../reading { Prefix, Reading, TooLargeForFloat }
-import ./model { Sample, contents, digits_shown, joined, value_shown }
+import ./support/exact
+import ./support/model { Sample, contents, digits_shown, joined, value_shown }
 
 test "a reading holds just what was written" (sample: Sample) {
   digits = if sample.digits().is_empty() { "0" } else { joined(sample.digits()) }

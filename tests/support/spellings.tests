@@ -1,7 +1,7 @@
 // The spellings that README.md lists, so that no test takes them from the tables that it's testing.
 // The first of each is the one that's written.
 
-import ../reading { Prefix, Unit }
+import ../../reading { Prefix, Unit }
 
 pub fn of_unit(unit: Unit) -> List<Text> {
   match unit {

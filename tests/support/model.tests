@@ -1,7 +1,7 @@
 // A slow, plain model of a reading, which keeps a list of digits and shares no arithmetic with the
 // package. The tests in this folder generate these, and see the package only as its users do.
 
-import ../reading { Prefix, Reading, Unit }
+import ../../reading { Prefix, Reading, Unit }
 
 // Rounding is hardest on ties and on runs of nines, so those digits are drawn more often.
 pub type Digit = zero | five | nine | other(Below10)

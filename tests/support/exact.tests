@@ -1,7 +1,7 @@
 // A slow, plain model of exact arithmetic, on big integers, which the package doesn't use.
 
 import big { Integer }
-import ../reading { Reading }
+import ../../reading { Reading }
 
 // The value is count × 10^exponent.
 pub data Exact { count: Integer, exponent: Int }
