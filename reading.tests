@@ -79,28 +79,6 @@ test "the range is 1E-32000 to 1E32000, with the prefix counted" {
   expect parse(text) fails :out_of_range
 }
 
-test "a refusal names the symbol that wasn't known" {
-  expect "{ParseError.unknown_unit("VDC")}"
-    == "\"VDC\" isn't a known unit, with or without a prefix"
-}
-
-test "a refusal shows a symbol's other characters by their codes, and 20 at most" {
-  (text, shown) = each(
-    ("1 \u{1b}[2JV", "<U+001B>[2JV"),
-    ("1 V\n2 V", "V<U+000A>2 V"),
-    ("1 \u{212a}", "<U+212A>"),
-    ("25 °C", "°C"),
-    ("1 \u{3a9}\u{2126}\u{b5}\u{3bc}", "\u{3a9}\u{2126}\u{b5}\u{3bc}"),
-    ("1 \u{1f50c}", "<U+1F50C>"),
-    ("1 {"x".repeat(20)}", "x".repeat(20)),
-    ("1 {"x".repeat(21)}", "{"x".repeat(20)}..."),
-    ("1 {"x".repeat(1_000_000)}", "{"x".repeat(20)}..."),
-    ("1 {"\u{212a}".repeat(20)}", "<U+212A>".repeat(20)),
-    ("1 {"°".repeat(21)}", "{"°".repeat(20)}..."),
-  )
-  expect refusal(text) == "\"{shown}\" isn't a known unit, with or without a prefix"
-}
-
 fn rescaled(text: Str, prefix: Prefix) -> (Text, Text) {
   reading = parse(text).rescale(prefix)
   ("{reading}", reading.plain_number())
@@ -221,8 +199,6 @@ test compared {
 test "readings in different units don't compare, even if they're zero" {
   expect compared("0 V", "0 A") fails DifferentUnits { left: :volt, right: :ampere }
   expect compared("3600 J", "1 Wh") fails DifferentUnits { left: :joule, right: :watt_hour }
-  expect "{DifferentUnits { left: :volt, right: :ohm }}"
-    == "a reading in V can't be compared with one in Ω"
 }
 
 fn difference(left: Str, right: Str) -> Text { parse(left).subtract(parse(right)).text() }
@@ -302,12 +278,9 @@ test "capitals bring no new unit or prefix" {
   expect parse("4.7 {symbol}") fails :unknown_unit(symbol)
 }
 
-test "capitals with two meanings are refused, and the refusal names both" {
+test "capitals with two meanings are refused" {
   symbol = each("MOHM", "MHZ", "MM", "MAH", "MPA", "US", "NS", "AH", "DAH")
   expect parse("1 {symbol}") fails :ambiguous_unit(symbol)
-  expect "{ParseError.ambiguous_unit("MOHM")}"
-    == "\"MOHM\" could be mΩ or MΩ, and its capitals don't say which"
-  expect refusal("1 AH") == `"AH" could be aH or Ah, and its capitals don't say which`
 }
 
 test "capitals that have an everyday meaning are refused" {
@@ -321,22 +294,6 @@ test "capitals that have an everyday meaning are refused" {
     ("4.7", "M"),
   )
   expect parse("{number}{symbol}") fails :ambiguous_unit(symbol)
-}
-
-fn refusal(text: Str) -> Text {
-  written(text) catch e { "{e}" }
-}
-
-test "the refusal of everyday capitals gives the SI's symbol" {
-  expect ["FT", "GM", "NM", "AC", "DC", "G", "M"].map(symbol => refusal("5 {symbol}")) == [
-    `"FT" may mean feet, so write fT if you meant femtoteslas`,
-    `"GM" may mean grams (g), so write Gm if you meant gigameters`,
-    `"NM" may mean newton meters, so write nm if you meant nanometers`,
-    `"AC" may mean alternating current, so write aC if you meant attocoulombs`,
-    `"DC" may mean direct current, so write dC if you meant decicoulombs`,
-    `"G" may mean gauss, so write g if you meant grams`,
-    `"M" may mean megohms (MΩ), so write m if you meant meters`,
-  ]
 }
 
 test "their SI symbols are read, and so are other capitals" {

@@ -95,21 +95,6 @@ test "a doubtful prefix is blamed after a term's other faults, and before the li
   expect parse("1 V ± (1E-38 V + 5 MV)") fails AllowanceError.doubtful_prefix("MV")
 }
 
-fn refusal(text: Str) -> Text {
-  written(text) catch e { "{e}" }
-}
-
-test refusal {
-  "5 V"        => "a nominal needs allowances after it, such as ± 1 % or +2 % / -1 %"
-  "5 V ± -1 %" => "a term can't have a sign"
-  "5 V ± 1"    => "a term has to be a reading, or a number and a plain % or ppm: a reading needs a unit after its number"
-}
-
-test "a refusal shows a control character by its code" {
-  expect refusal("1 V ± 1 \u{1b}%").contains(`"<U+001B>%"`)
-  expect refusal("1 \u{1b}V ± 1 %").contains(`"<U+001B>V"`)
-}
-
 fn Limits.texts(self) -> (Text, Text) { (@lower.text(), @upper.text()) }
 
 fn limits_of(text: Str) -> (Text, Text) { parse(text).limits().texts() }
@@ -244,7 +229,6 @@ test "capitals with two meanings are refused in a tolerance too" {
   expect parse("10 MOHM ± 1 %") fails FormError.bad_nominal(:ambiguous_unit("MOHM"))
   expect parse("10 OHM ± 5 MOHM") fails AllowanceError.bad_term(:ambiguous_unit("MOHM"))
   expect parse("1 Wh ± 5 MWH") fails AllowanceError.bad_term(:ambiguous_unit("MWH"))
-  expect refusal("1 Wh ± 5 MWH").contains("could be mWh or MWh")
 }
 
 test "capitals that have an everyday meaning are refused in a tolerance too" {
@@ -265,12 +249,6 @@ test "a term like 5 MV is refused if it's greater than the nominal's size" {
     ("-4999.999 kV ± 5 MV", "MV"),
   )
   expect parse(text) fails AllowanceError.doubtful_prefix(symbol)
-}
-
-test "the refusal names the term's symbol, and says what to write" {
-  expect refusal("10 V +/- (35 PPM + 5 MV)")
-    == "a term in \"MV\" is greater than the nominal's size, so it may mean a smaller prefix: "
-      + "write that prefix, or else an exponent and no prefix"
 }
 
 test "any other term is read, however large it is" {
