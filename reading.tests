@@ -1,3 +1,6 @@
+import ./tests/comparing { compared }
+import ./tests/subtracting { difference }
+
 // The exact value, the count of digits, the prefix and the unit that a text is read as.
 fn parts(text: Str) -> (Text, Int, Prefix, Unit) {
   reading = parse(text)
@@ -178,70 +181,6 @@ test "the prefix is chosen after rounding" {
   expect parse("-999.95 UA").format(4) == "-1.000 mA"
 }
 
-fn compared(left: Str, right: Str) -> Order { parse(left).compare(parse(right)) }
-
-test compared {
-  "4.70kΩ", "4700 ohm"           => :equal
-  "-1.00 kV", "-1E3 V"           => :equal
-  "-1E32000 V", "-1E-32000 V"    => :less
-  "999 mV", "1 V"                => :less
-  "1.01 V", "1.1 V"              => :less
-  "-2 A", "-1999 mA"             => :less
-  "1 pA", "-1 kA"                => :greater
-  "-0.0 V", "0 kV"               => :equal
-  "0E9 V", "1 nV"                => :less
-  "-1 nV", "-0E9 V"              => :less
-  "1E32000 V", "1E-32000 V"      => :greater
-  "1.{"0".repeat(36)}1 V", "1 V" => :greater
-  "{"9".repeat(38)} V", "9E37 V" => :greater
-}
-
-test "readings in different units don't compare, even if they're zero" {
-  expect compared("0 V", "0 A") fails DifferentUnits { left: :volt, right: :ampere }
-  expect compared("3600 J", "1 Wh") fails DifferentUnits { left: :joule, right: :watt_hour }
-}
-
-fn difference(left: Str, right: Str) -> Text { parse(left).subtract(parse(right)).text() }
-
-test difference {
-  "4747.0001 Ω", "4.70 kΩ"       => "47.0001 Ω"
-  "4.70 kΩ", "4747.0001 Ω"       => "-0.0470001 kΩ"
-  "9.99988 V", "10 V"            => "-0.00012 V"
-  "-1.5 A", "500 mA"             => "-2.000 A"
-  "-4.70 kΩ", "-4700 Ω"          => "0.000 kΩ"
-  "1013.25 hPa", "101.3 kPa"     => "0.25 hPa"
-  "5 MV", "5000 kV"              => "0.000 MV"
-  "-0.0 V", "0 V"                => "0.0 V"
-  "5 V", "0.000 V"               => "5.000 V"
-  "0E32000 V", "1E-32000 V"      => "-1E-32000 V"
-  "1E37 V", "0.1 V"              => "{"9".repeat(37)}.9 V"
-  "1E38 V", "1 V"                => "{"9".repeat(38)} V"
-  "1E38 V", "{"9".repeat(38)} V" => "1 V"
-  "5E31999 V", "-5E31999 V"      => "1.0E32000 V"
-}
-
-test "an error is formatted as any reading is" {
-  expect parse("9.99988 V").subtract(parse("10 V")).format() == "-0.12 mV"
-}
-
-test "a difference that doesn't fit in a reading is refused" {
-  (left, right) = each(
-    ("1E37 V", "0.01 V"),
-    ("{"9".repeat(38)} V", "-1 V"),
-    ("-{"9".repeat(38)} V", "{"9".repeat(38)} V"),
-    ("1 V", "0E-38 V"),
-    ("1E32000 V", "-1E32000 V"),
-    ("1E32000 V", "1E-32000 V"),
-    ("1.1E-32000 V", "1E-32000 V"),
-    ("1.0E-32000 V", "1.0E-32000 V"),
-  )
-  expect difference(left, right) fails DoesNotFit {}
-}
-
-test "readings in different units can't be subtracted" {
-  expect difference("1 V", "1 A") fails DifferentUnits { left: :volt, right: :ampere }
-}
-
 fn written(text: Str) -> Text { parse(text).text() }
 
 test written {
@@ -309,44 +248,4 @@ test "capitals that are one of the SI's symbols keep that meaning" {
   expect parts("5 PF") == ("5E15", 1, :peta, :farad)
   expect parts("5 PA") == ("5E15", 1, :peta, :ampere)
   expect parts("5 S") == ("5E0", 1, :base, :siemens)
-}
-
-fn as_float(text: Str) -> F64 { to_float_lossy(parse(text)) }
-
-test "a reading converts to the nearest float" {
-  expect as_float("4.70kΩ") == 4700.0
-  expect as_float("-1.25E-3 A") == -0.00125
-  expect as_float("1.1 mV") == 0.0011
-  expect as_float("100 ZHz") == 1e23
-  expect as_float("9007199254740993 Hz") == 9007199254740992.0  // This is a tie between two floats.
-  expect as_float("9007199254740993.0000000000000000000001 Hz") == 9007199254740994.0
-  expect as_float("1.7976931348623157E308 V") == F64.max_value()
-  expect as_float("1E-32000 V") == 0.0
-}
-
-// `==` can't tell 0.0 from -0.0, so this looks at the bits.
-test "a zero, or a reading that's too small for a float, keeps its sign" {
-  size = each("0", "0.0", "0E9", "0E-32000", "2E-324", "1E-32000")
-  expect as_float("{size} V").bits() == 0
-  expect as_float("-{size} V").bits() == 1 << 63
-}
-
-test "the ends of a float's range are rounded to the nearest too" {
-  expect as_float("2.4703282292062327E-324 V").bits() == 0
-  expect as_float("2.4703282292062328E-324 V").bits() == 1
-  expect as_float("1.7976931348623158E308 V") == F64.max_value()
-  expect as_float("1.7976931348623159E308 V") fails TooLargeForFloat {}
-}
-
-test "a float can be in a prefix of the caller's choice" {
-  expect to_float_lossy(parse("-1.25E-3 A"), :milli) == -1.25
-  expect to_float_lossy(parse("1E309 V"), :kilo) == 1e306
-}
-
-test "a reading that's too large for a float is refused" {
-  expect as_float(each("1.8E308 V", "-1E32000 V")) fails TooLargeForFloat {}
-}
-
-test "a float that's printed as a reading comes back the same" (value: F64) {
-  if value.is_finite() { expect as_float("{value} V") == value }
 }

@@ -1,7 +1,6 @@
 // The rules in NOTES.md, tried on generated readings.
 
-import ../reading { Prefix, Reading, TooLargeForFloat }
-import ./support/exact
+import ../reading { Prefix }
 import ./support/model { Sample, contents, digits_shown, joined, value_shown }
 
 test "a reading holds just what was written" (sample: Sample) {
@@ -61,32 +60,4 @@ test "rescaling through any prefixes leaves a reading equal" (sample: Sample, pa
   var rescaled = sample.parse()
   for prefix in path { rescaled = reading.parse(rescaled.rescale(prefix).text()) }
   expect rescaled.compare(sample.parse()) == :equal
-}
-
-test "small readings compare as whole numbers of millivolts do" {
-  var readings = List<(Reading, Int)>()
-  for count in [-1000, -101, -100, -10, -9, -1, 0, 1, 9, 10, 11, 99, 100, 101, 1000] {
-    for (symbol, millivolts) in [("mV", 1), ("cV", 10), ("dV", 100), ("V", 1000)] {
-      readings.push((reading.parse("{count} {symbol}"), count * millivolts))
-    }
-  }
-
-  for (left, a) in readings {
-    for (right, b) in readings {
-      expect left.compare(right) == if a < b { :less } else if a > b { :greater } else { :equal }
-    }
-  }
-}
-
-// std's `to_float` is proved to give the nearest float, so this checks what the package hands to
-// it.
-test "under every prefix, the float is the nearest to the exact value" (sample: Sample) {
-  for prefix in Prefix.all {
-    exact = "{sample.sign()}0{joined(sample.digits())}E{sample.exponent() - prefix.power}"
-    if exact.to_float() is some(nearest) {
-      expect reading.to_float_lossy(sample.parse(), prefix).bits() == nearest.bits()
-    } else {
-      expect reading.to_float_lossy(sample.parse(), prefix) fails TooLargeForFloat {}
-    }
-  }
 }
