@@ -1,4 +1,5 @@
 import ./tests/comparing { compared }
+import ./tests/formatting { formatted }
 import ./tests/subtracting { difference }
 
 // The exact value, the count of digits, the prefix and the unit that a text is read as.
@@ -80,105 +81,6 @@ test "the range is 1E-32000 to 1E32000, with the prefix counted" {
     "1E-99999999999999999999999 qV",
   )
   expect parse(text) fails :out_of_range
-}
-
-fn rescaled(text: Str, prefix: Prefix) -> (Text, Text) {
-  reading = parse(text).rescale(prefix)
-  ("{reading}", reading.plain_number())
-}
-
-test rescaled {
-  "4.70kΩ", :kilo      => ("4.70 kΩ", "4.70")
-  "4.70kΩ", :mega      => ("0.00470 MΩ", "0.00470")
-  "4.70kΩ", :deca      => ("470 daΩ", "470")
-  "4.70kΩ", :base      => ("4.70E3 Ω", "4700")
-  "-1.25E-3 A", :micro => ("-1.25E3 µA", "-1250")
-  "5 kV", :base        => ("5E3 V", "5000")
-  "0.0 V", :milli      => ("0E2 mV", "0")
-  "-0.0 mV", :base     => ("-0.0000 V", "-0.0000")
-  "1 qg", :base        => ("0.{"0".repeat(29)}1 g", "0.{"0".repeat(29)}1")
-  "1 qg", :deca        => ("1E-31 dag", "0.{"0".repeat(30)}1")
-}
-
-test "the largest and the smallest readings can be written out in full" {
-  expect rescaled("1E32000 V", :quecto) == ("1E32030 qV", "1{"0".repeat(32_030)}")
-  expect rescaled("1E-32000 V", :quetta) == ("1E-32030 QV", "0.{"0".repeat(32_029)}1")
-}
-
-fn rounded(text: Str, digits: Precision) -> Text { parse(text).round(digits).text() }
-
-test rounded {
-  "1.24 V", 2        => "1.2 V"
-  "1.26 V", 2        => "1.3 V"
-  "1.25 V", 2        => "1.2 V"
-  "1.35 V", 2        => "1.4 V"
-  "-1.25 V", 2       => "-1.2 V"
-  "-1.35 V", 2       => "-1.4 V"
-  "2.675 V", 3       => "2.68 V"  // As a float it's 2.67499…, which rounds down.
-  "1.149 V", 2       => "1.1 V"   // Rounding one digit at a time would give 1.2.
-  "9.95 mV", 2       => "10 mV"
-  "9.5 V", 1         => "1E1 V"
-  "3.3 V", 5         => "3.3 V"
-  "0.000 V", 1       => "0.000 V"
-  "9.99E31999 V", 2  => "1.0E32000 V"
-  "1.000E32000 V", 2 => "1.0E32000 V"
-}
-
-test "the 38th digit counts in rounding" {
-  expect rounded("2.5{"0".repeat(36)} V", 1) == "2 V"
-  expect rounded("2.5{"0".repeat(35)}1 V", 1) == "3 V"
-  expect rounded("9.{"9".repeat(37)} V", 37) == "10.{"0".repeat(35)} V"
-  expect rounded("{"9".repeat(38)} V", Int.max_value()) == "{"9".repeat(38)} V"
-}
-
-fn formatted(text: Str) -> Text { parse(text).format() }
-
-test formatted {
-  "4.70kΩ"      => "4.70 kΩ"
-  "-1.25E-3 A"  => "-1.25 mA"
-  "3.3 V"       => "3.3 V"
-  "12.0 mF"     => "12.0 mF"
-  "4700 ohm"    => "4.700 kΩ"
-  "0.470 uF"    => "470 nF"
-  "1013.25 hPa" => "101.325 kPa"
-  "999.9 V"     => "999.9 V"
-  "1000 V"      => "1.000 kV"
-}
-
-test "a zero that isn't significant is never added" {
-  expect formatted("4.7E5 Ω") == "0.47 MΩ"
-  expect formatted("0.47 µF") == "0.47 µF"
-  expect formatted("5E1 V") == "0.05 kV"
-  expect parse("3.3 V").format(digits: 5) == "3.3 V"
-  expect parse("230 V").format(digits: 2) == "0.23 kV"
-  expect parse("47 V").format(digits: 1) == "0.05 kV"
-}
-
-test "a zero keeps its places and its sign" {
-  text = each("0 V", "0.000 V", "-0.00 mV", "0.00000000 kV")
-  expect formatted(text) == text
-  expect parse("-0.000 V").format(digits: 1) == "-0.000 V"
-  expect formatted("0.00 cm") == "0.0 mm"
-  expect formatted("0 hPa") == "0.0 kPa"
-}
-
-test "beyond the prefixes, an exponent is used" {
-  expect formatted("9.99E32 g") == "999 Qg"
-  expect formatted("1000 Qg") == "1.000E33 g"
-  expect formatted("1.00E-30 g") == "1.00 qg"
-  expect formatted("0.999 qg") == "9.99E-31 g"
-  expect formatted("1E31 g") == "1E31 g"   // "10 Qg" would have a second digit.
-  expect formatted("5E-31 g") == "0.5 qg"  // As in 0.47 MΩ, this is the next prefix up.
-  expect formatted("1E-32 g") == "0.01 qg"
-  expect formatted("1E-33 g") == "1E-33 g"
-}
-
-test "the prefix is chosen after rounding" {
-  expect parse("999.5 V").format(3) == "1.00 kV"
-  expect parse("999.4 V").format(3) == "999 V"
-  expect parse("0.99996 mA").format(4) == "1.000 mA"
-  expect parse("474.9 kΩ").format(2) == "0.47 MΩ"
-  expect parse("-999.95 UA").format(4) == "-1.000 mA"
 }
 
 fn written(text: Str) -> Text { parse(text).text() }
