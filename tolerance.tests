@@ -1,3 +1,6 @@
+import ./tests/limits { limits_of }
+import ./tests/sheets { sheet }
+
 fn written(text: Str) -> Text { parse(text).text() }
 
 test written {
@@ -93,119 +96,6 @@ test "a doubtful prefix is blamed after a term's other faults, and before the li
   expect parse("10 V ± -5 MV") fails AllowanceError.signed_term
   expect parse("10 V ± 5 MA") fails DifferentUnits { left: :ampere, right: :volt }
   expect parse("1 V ± (1E-38 V + 5 MV)") fails AllowanceError.doubtful_prefix("MV")
-}
-
-fn Limits.texts(self) -> (Text, Text) { (@lower.text(), @upper.text()) }
-
-fn limits_of(text: Str) -> (Text, Text) { parse(text).limits().texts() }
-
-test limits_of {
-  "4.7kOhm+/-1%"              => ("4.653 kΩ", "4.747 kΩ")
-  "10 V±(35ppm+50uV)"         => ("9.9996 V", "10.0004 V")
-  "100uF+80%/-(20%)"          => ("80 µF", "180 µF")
-  "1.000 V ± 100.0 %"         => ("0.000 V", "2.000 V")
-  "-1.0 V ± 1 V"              => ("-2.0 V", "0.0 V")
-  "-12.0 V +1.3 % / -0.275 V" => ("-12.275 V", "-11.844 V")
-  "0 V ± (1 % + 4 mV)"        => ("-0.004 V", "0.004 V")
-  "-0.0 mV ± 0 V"             => ("0.0 mV", "0.0 mV")
-  "1013 hPa ± 0.5 %"          => ("1007.935 hPa", "1018.065 hPa")
-  "1 V ± 300 %"               => ("-2 V", "4 V")
-  "1E3 V +1 kV / -10 %"       => ("9E2 V", "2E3 V")
-  "1 V ± 1E-37 V"             => ("0.{"9".repeat(37)} V", "1.{"0".repeat(36)}1 V")
-}
-
-test "only the limits have to fit, and not the terms or their sum" {
-  expect limits_of("1 V ± (0E-32000 V + 0E32000 %)") == ("1 V", "1 V")
-  expect limits_of("0 V ± 1E32000 %") == ("0 V", "0 V")
-  expect limits_of("1E32000 V +0 V / -200 %") == ("-1E32000 V", "1E32000 V")
-  expect limits_of("1E-32000 V ± 1E3 %") == ("-9E-32000 V", "1.1E-31999 V")
-
-  // These carry or cancel over 76 places.
-  nines = "{"9".repeat(38)}E-38 V + {"9".repeat(38)}E-76 V"
-  expect limits_of("1 V ± ({nines} + 1E-76 V)") == ("0 V", "2 V")
-  expect limits_of("1 V +0 V / -({nines})") == ("1E-76 V", "1 V")
-
-  // This is 2^54 × 5^54, of which the digits are a 1 and 54 zeros.
-  expect limits_of("18014398509481984 V ± 55511151231257827021181583404541015625E-52 %")
-    == ("18014398509481983 V", "18014398509481985 V")
-}
-
-test "a tolerance is refused if either limit doesn't fit in a reading" {
-  text = each(
-    "1 V ± 1E-38 V",
-    "-1 V ± 1E-38 V",
-    "1E32000 V ± 1 %",
-    "1E32000 V +0 V / -1E-32000 V",
-    "1E-32000 V ± 1 %",
-    "1.0E-32000 V ± 100 %",
-    "1E-32000 V ± 1E-32000 ppm",
-    "1E32000 V ± 1E32000 %",
-    "{"9".repeat(38)} V ± 1 V",
-  )
-  expect parse(text) fails DoesNotFit {}
-}
-
-fn verdict_of(text: Str) -> Verdict { parse("4.7 kΩ ± 1 %").verdict(reading.parse(text)) }
-
-test verdict_of {
-  "4653 Ω"                  => :within
-  "4.7 kΩ"                  => :within
-  "+4.74700000E+03 ohm"     => :within
-  "4747.0001 Ω"             => :too_high
-  "1E32000 Ω"               => :too_high
-  "4.645 kOhm"              => :too_low
-  "4652.{"9".repeat(34)} Ω" => :too_low
-  "-4.7 kΩ"                 => :too_low
-}
-
-test "a reading in another unit gets no verdict" {
-  expect verdict_of("12.0 mF") fails DifferentUnits { left: :farad, right: :ohm }
-}
-
-fn sheet(text: Str, resolution: Str) -> (Text, Text) {
-  parse(text).sheet_limits(reading.parse(resolution)).texts()
-}
-
-test sheet {
-  "10 V±(35ppm+50uV)", "1 µV"           => ("9.999600 V", "10.000400 V")
-  "10 V±(35ppm+50uV)", "1 mV"           => ("10.000 V", "10.000 V")
-  "10 V±(35ppm+50uV)", "0.0010 V"       => ("10.000 V", "10.000 V")
-  "-12.0 V +1.3 % / -0.275 V", "10 mV"  => ("-12.27 V", "-11.85 V")
-  "-12.0 V +1.3 % / -0.275 V", "100 mV" => ("-12.2 V", "-11.9 V")
-  "0 V ± (1 % + 4 mV)", "10 mV"         => ("0.00 V", "0.00 V")
-  "4.7 kΩ ± 1 %", "10 Ω"                => ("4.66 kΩ", "4.74 kΩ")
-  "4700 Ω ± 1 %", "0.01 kΩ"             => ("4.66E3 Ω", "4.74E3 Ω")
-  "1.000 V ± 100.0 %", "10 µV"          => ("0.00000 V", "2.00000 V")
-  "1013 hPa ± 0.5 %", "1000 mPa"        => ("1007.94 hPa", "1018.06 hPa")
-  "3.35 V ± 50 mV", "0.1 V"             => ("3.3 V", "3.4 V")
-}
-
-test "a resolution can be far from the limits' own places" {
-  expect sheet("0 V ± 1E-32000 V", "1E32000 V") == ("0E32000 V", "0E32000 V")
-  expect sheet("0E32000 V ± 0 V", "1E-32000 V") == ("0E-32000 V", "0E-32000 V")
-  expect sheet("1E32000 V +0 V / -1 ppm", "1E32000 V") == ("1E32000 V", "1E32000 V")
-  expect sheet("0 V ± {"9".repeat(38)} V", "1E38 V") == ("0E38 V", "0E38 V")
-  expect sheet("2 V ± 1 V", "1E-37 V") == ("1.{"0".repeat(37)} V", "3.{"0".repeat(37)} V")
-}
-
-test "a resolution is a positive power of ten, in the nominal's unit" {
-  resolution = each("5 mV", "0 V", "0.0 V", "-1 mV", "11 mV", "1.{"0".repeat(36)}1 mV")
-  expect sheet("10 V ± 1 %", resolution) fails SheetError.bad_resolution
-  expect sheet("10 V ± 1 %", each("1 mA", "5 mA")) fails DifferentUnits {
-    left: :ampere,
-    right: :volt,
-  }
-}
-
-test "there's no sheet if the display could never be within" {
-  expect sheet(each("3.35 V ± 20 mV", "-3.35 V ± 20 mV"), "0.1 V") fails SheetError.no_step_within
-  expect sheet(each("1 V ± 1 %", "-1 V ± 1 %"), "1E32000 V") fails SheetError.no_step_within
-  expect sheet("10 V ± 1 %", "1 MV") fails SheetError.no_step_within
-}
-
-test "there's no sheet if either limit doesn't fit in a reading" {
-  expect sheet(each("9 V ± 1 V", "-9 V ± 1 V"), "1E-37 V") fails DoesNotFit {}
-  expect sheet("1E32000 V ± 0 V", "1E-32000 V") fails DoesNotFit {}
 }
 
 test "a tolerance in capitals is like any other" {
