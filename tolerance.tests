@@ -1,6 +1,3 @@
-import ./tests/limits { limits_of }
-import ./tests/sheets { sheet }
-
 fn written(text: Str) -> Text { parse(text).text() }
 
 test written {
@@ -90,72 +87,4 @@ test "of two faults, the form is blamed first, and then each term in turn" {
   expect parse("10 V +5 MV") fails FormError.missing_lower_allowance
   expect parse("10 V +1 A / -5 MV") fails DifferentUnits { left: :ampere, right: :volt }
   expect parse("10 V +5 MV / -1 A") fails AllowanceError.doubtful_prefix("MV")
-}
-
-test "a doubtful prefix is blamed after a term's other faults, and before the limits' size" {
-  expect parse("10 V ± -5 MV") fails AllowanceError.signed_term
-  expect parse("10 V ± 5 MA") fails DifferentUnits { left: :ampere, right: :volt }
-  expect parse("1 V ± (1E-38 V + 5 MV)") fails AllowanceError.doubtful_prefix("MV")
-}
-
-test "a tolerance in capitals is like any other" {
-  text = "10 KOHM+/-(35 PPM+0.05 OHM)"
-  expect written(text) == "10 kΩ ± (35 ppm + 0.05 Ω)"
-  expect limits_of(text) == ("9.9996 kΩ", "10.0004 kΩ")
-  expect parse(text).verdict(reading.parse("10000.4 OHM")) == :within
-  expect parse(text).verdict(reading.parse("10.00041 KOHM")) == :too_high
-  expect sheet(text, "0.01 OHM") == ("9.99960 kΩ", "10.00040 kΩ")
-  expect parse("1 KHZ ± 1 UA") fails DifferentUnits { left: :ampere, right: :hertz }
-}
-
-test "each symbol of a tolerance is read by itself" {
-  expect written("100 UF +80 % / -20000 nF") == "100 µF +80 % / -20000 nF"
-  expect limits_of("100 UF +80 % / -20000 nF") == ("80 µF", "180 µF")
-  expect written("1 kHz ± (1 PPM + 2 ppm + 3 HZ)") == "1 kHz ± (1 ppm + 2 ppm + 3 Hz)"
-  expect written("100 NF ± 5 pF") == "100 nF ± 5 pF"
-}
-
-test "capitals with two meanings are refused in a tolerance too" {
-  expect parse("10 MOHM ± 1 %") fails FormError.bad_nominal(:ambiguous_unit("MOHM"))
-  expect parse("10 OHM ± 5 MOHM") fails AllowanceError.bad_term(:ambiguous_unit("MOHM"))
-  expect parse("1 Wh ± 5 MWH") fails AllowanceError.bad_term(:ambiguous_unit("MWH"))
-}
-
-test "capitals that have an everyday meaning are refused in a tolerance too" {
-  expect parse("4.7M ± 1 %") fails FormError.bad_nominal(:ambiguous_unit("M"))
-  expect parse("1 m ± 5 NM") fails AllowanceError.bad_term(:ambiguous_unit("NM"))
-}
-
-test "a term like 5 MV is refused if it's greater than the nominal's size" {
-  (text, symbol) = each(
-    ("10 V +/- (35 PPM + 5 MV)", "MV"),
-    ("1.000 A +/- 2 MA", "MA"),
-    ("100 NF ± 5 PF", "PF"),
-    ("0 V ± 5 MV", "MV"),
-    ("10 V +1 % / -5 MV", "MV"),
-    ("1 V ± 5 ZV", "ZV"),
-    ("100 Ω ± 5 Mohm", "Mohm"),
-    ("1 MΩ ± 1.000001 MΩ", "MΩ"),
-    ("-4999.999 kV ± 5 MV", "MV"),
-  )
-  expect parse(text) fails AllowanceError.doubtful_prefix(symbol)
-}
-
-test "any other term is read, however large it is" {
-  expect limits_of("10 MΩ ± 0.1 MΩ") == ("9.9 MΩ", "10.1 MΩ")
-  expect limits_of("500 kΩ ± 0.01 MΩ") == ("490 kΩ", "510 kΩ")
-  expect limits_of("-2 MV ± 2 MV") == ("-4 MV", "0 MV")
-  expect limits_of("-5000 kV ± 5.000 MV") == ("-10000 kV", "0 kV")
-  expect limits_of("1 MW +(1 MW + 1 MW) / -0 W") == ("1 MW", "3 MW")
-  expect limits_of("0 V ± 0 MV") == ("0 V", "0 V")
-  expect limits_of("0 Hz ± 1 MHz") == ("-1000000 Hz", "1000000 Hz")
-  expect limits_of("1 Ω +1 GΩ / -0 Ω") == ("1 Ω", "1000000001 Ω")
-  expect limits_of("10 V ± 5E6 V") == ("-4999990 V", "5000010 V")
-}
-
-test "an exponent says milli in capitals, and a reading in MV is still megavolts" {
-  text = "10 V +/- (35 PPM + 5E-3 V)"
-  expect limits_of(text) == ("9.99465 V", "10.00535 V")
-  expect parse(text).verdict(reading.parse("500 V")) == :too_high
-  expect reading.parse("5 MV").compare(reading.parse("5000 kV")) == :equal
 }

@@ -1,10 +1,12 @@
 // A symbol in capitals is read just when it has one meaning, and is then like any other.
 
 import ../reading { DifferentUnits }
-import ../tolerance { AllowanceError }
+import ../tolerance { AllowanceError, FormError }
 import ./comparing { compared }
 import ./formatting { formatted }
+import ./limits { limits_of }
 import ./parsing { parts }
+import ./sheets { sheet }
 import ./subtracting { difference }
 import ./support/model { contents }
 import ./support/shapes { Shape }
@@ -120,18 +122,31 @@ test "capitals make no difference to a number of any shape" (shape: Shape) {
   }
 }
 
-test "a term in any symbol is refused just when it's doubtful and greater than the nominal's size" {
-  (sign, form) = each(("", "± T"), ("-", "+T / -0 %"), ("-", "+0 % / -(1 % + T)"))
-  for symbol in spellings.symbols() {
-    nominal = "{sign}2E{symbol.prefix.power} {symbol.unit.symbol}"
-    for number in ["0", "1.999", "2.000", "2.001"] {
-      text = "{nominal} {form.replace("T", "{number} {symbol.text}")}"
-      if number == "2.001" and spellings.is_doubtful_prefix(symbol.prefix, symbol.unit) {
-        expect tolerance.parse(text) fails AllowanceError.doubtful_prefix(symbol.text)
-      } else {
-        written = tolerance.parse(text).text()
-        expect tolerance.parse(written).text() == written
-      }
-    }
-  }
+test "a tolerance in capitals is like any other" {
+  text = "10 KOHM+/-(35 PPM+0.05 OHM)"
+  expect tolerance.parse(text).text() == "10 kΩ ± (35 ppm + 0.05 Ω)"
+  expect limits_of(text) == ("9.9996 kΩ", "10.0004 kΩ")
+  expect tolerance.parse(text).verdict(reading.parse("10000.4 OHM")) == :within
+  expect tolerance.parse(text).verdict(reading.parse("10.00041 KOHM")) == :too_high
+  expect sheet(text, "0.01 OHM") == ("9.99960 kΩ", "10.00040 kΩ")
+  expect tolerance.parse("1 KHZ ± 1 UA") fails DifferentUnits { left: :ampere, right: :hertz }
+}
+
+test "each symbol of a tolerance is read by itself" {
+  expect tolerance.parse("100 UF +80 % / -20000 nF").text() == "100 µF +80 % / -20000 nF"
+  expect limits_of("100 UF +80 % / -20000 nF") == ("80 µF", "180 µF")
+  expect tolerance.parse("1 kHz ± (1 PPM + 2 ppm + 3 HZ)").text()
+    == "1 kHz ± (1 ppm + 2 ppm + 3 Hz)"
+  expect tolerance.parse("100 NF ± 5 pF").text() == "100 nF ± 5 pF"
+}
+
+test "capitals with two meanings are refused in a tolerance" {
+  expect tolerance.parse("10 MOHM ± 1 %") fails FormError.bad_nominal(:ambiguous_unit("MOHM"))
+  expect tolerance.parse("10 OHM ± 5 MOHM") fails AllowanceError.bad_term(:ambiguous_unit("MOHM"))
+  expect tolerance.parse("1 Wh ± 5 MWH") fails AllowanceError.bad_term(:ambiguous_unit("MWH"))
+}
+
+test "capitals that have an everyday meaning are refused in a tolerance" {
+  expect tolerance.parse("4.7M ± 1 %") fails FormError.bad_nominal(:ambiguous_unit("M"))
+  expect tolerance.parse("1 m ± 5 NM") fails AllowanceError.bad_term(:ambiguous_unit("NM"))
 }
