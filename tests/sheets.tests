@@ -1,5 +1,5 @@
 // A test sheet's limits are rounded inward, and agree with the verdict. How a sheet is printed is
-// tried by test/sheet.sh.
+// tried by test/readme.sh.
 
 import ../reading { DifferentUnits, DoesNotFit }
 import ../tolerance { SheetError }

@@ -1,5 +1,5 @@
 // A slow, plain model of a reading, which keeps a list of digits and shares no arithmetic with the
-// package. The tests in this folder generate these, and see the package only as its users do.
+// package. The tests in tests/ generate these, and see the package only as its users do.
 
 import ../../reading { Prefix, Reading, Unit }
 
