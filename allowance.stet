@@ -175,6 +175,7 @@ pub fn Allowance.limit(self, nominal: Number, side: Side) -> Number? {
 
   var lowest: Place = nominal.exponent
   for at, term in @terms {
+    // The sum has to start low enough for the nominal and for every term.
     invariant lowest <= nominal.exponent
     invariant every done in @terms[..at] { lowest <= done.last_place(nominal) }
 

@@ -102,10 +102,10 @@ pub fn Number.is_zero(self) -> Bool { @mantissa == u128.zero }
 
 // The mantissa with its sign.
 pub fn Number.count(self) -> Count {
+  // The lemmas call this, so they have to know that it returns.
   claim never panics
   claim result == if @is_negative { -@mantissa.value() } else { @mantissa.value() }
 
-  proof mantissas.counts_have_38_digits()
   proof pow10_grows(@digits, max_digits)
   mantissas.to_count(@is_negative, @mantissa)
 }

@@ -24,6 +24,7 @@ proof fn same_start_goes_by_digits(a: Number, b: Number, width: DigitCount) {
   place = a.exponent + a.digits - width
   lower_place(a.mantissa.value(), a.exponent, place)
   lower_place(b.mantissa.value(), b.exponent, place)
-  prove a.value().abs() == exact(wide_a, place)
-  prove b.value().abs() == exact(wide_b, place)
+
+  // Both sizes are now counts of the same place.
+  prove a.value().abs() == exact(wide_a, place) and b.value().abs() == exact(wide_b, place)
 }
