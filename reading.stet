@@ -104,19 +104,19 @@ fn meaning_of(symbol: Str) -> (Prefix, Unit) fails ParseError {
   // The SI's meaning comes first, or "5 MV" wouldn't read back as the megavolts it was written for.
   if units.read_symbol(symbol) is some(meaning) { return meaning }
 
-  match units.read_capitals(symbol) {
+  meanings = match units.read_capitals(symbol) {
     // Whoever writes "5 FT" is unlikely to mean femtoteslas.
     :everyday(_) => fail :ambiguous_unit(symbol)
-    :si(meanings) => {
-      if meanings.is_empty() { fail :unknown_unit(symbol) }
-      prove grammar.capitalizes(symbol, meanings[0].0, meanings[0].1)
-      prove if meanings.size > 1 { grammar.capitalizes(symbol, meanings[1].0, meanings[1].1) }
-
-      // A guess at "MOHM" could be wrong by a factor of a billion.
-      if meanings.size > 1 { fail :ambiguous_unit(symbol) }
-      meanings[0]
-    }
+    :si(found) => found
   }
+
+  if meanings.is_empty() { fail :unknown_unit(symbol) }
+  prove grammar.capitalizes(symbol, meanings[0].0, meanings[0].1)
+  prove if meanings.size > 1 { grammar.capitalizes(symbol, meanings[1].0, meanings[1].1) }
+
+  // A guess at "MOHM" could be wrong by a factor of a billion.
+  if meanings.size > 1 { fail :ambiguous_unit(symbol) }
+  meanings[0]
 }
 
 // The number that's written under a prefix, if it's within the limits on digits and size.
