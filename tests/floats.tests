@@ -1,4 +1,4 @@
-// `to_float_lossy` gives the nearest float. The ban on it is tried by test/ban.sh.
+// `to_float_lossy` gives the nearest float. The ban on it is tried by test/ban_*.sh.
 
 import ../reading { Prefix, TooLargeForFloat }
 import ./support/exact

@@ -1,67 +1,7 @@
 #!/bin/sh
-# Tries the ban on to_float_lossy. Each function that's run at the end tries one thing about it, in
-# a project of its own.
-. test/support/project.sh
-
-# These lines are copied from README.md, as a user would copy them.
-ban=$(sed -n '/^limits$/,/^```/p' "$package/README.md" | grep '^  ')
-ban_for_old_copy="  $(grep -o 'only deps/old[^`]*' "$package/README.md")"
-
-# Adds a block with the lines $1 to package.stet, for the path $2, or else for the whole project.
-add_limits() { printf 'limits%s\n%s\n' "${2:+ $2}" "$1" >> package.stet; }
-
-exact='reading.parse("1.00000000000000000001 V")'
-converted="reading.to_float_lossy($exact)"
-
-# The ban for the whole project stops a call in any program, in its modules and in its packages.
-reaches_every_caller() {
-  # This is a library that converts, as one for plotting would.
-  new_project plot
-  write_file plot.stet <<'STET'
-pub module
-
-import lab/reading { ParseError, TooLargeForFloat }
-
-pub fn height(text: Str) -> F64 fails ParseError | TooLargeForFloat uses reading.to_float_lossy {
-  reading.to_float_lossy(reading.parse(text))
-}
-STET
-  stet check
-
-  # This project grants that library the conversion, so only the ban stands in its way.
-  new_project callers
-  write_program src/main.stet "$exact"
-  stet add "$work/plot" lab/plot
-  awk '1; /^package lab\/plot/ { print "  may use reading.to_float_lossy" }' package.stet > granted
-  mv granted package.stet
-  add_limits "$ban"
-  stet check
-
-  for main in src/main.stet src/trim/main.stet; do
-    write_program $main "$converted"
-    expect_banned "$main"
-
-    sed 1,2d "$work/plot/plot.stet" | write_file src/plot.stet
-    write_program $main 'plot.height("1.1 V")' /src/plot
-    expect_banned "a module that $main imports"
-    rm src/plot.stet
-
-    write_program $main 'plot.height("1.1 V")' lab/plot
-    expect_banned "a package that $main imports"
-
-    write_program $main "$exact"
-  done
-
-  cd "$work/plot"
-  add_limits "$ban"
-  expect_banned "a library"
-}
-
-expect_banned() {
-  expect_refusal "the ban in README.md doesn't reach $1" \
-    "over-limits.*to_float_lossy, which (only deps/lab.reading may|no line allows it to) use" \
-    stet check
-}
+# The ban on to_float_lossy holds whichever programs have limits blocks of their own. Each function
+# that's run at the end tries one thing about that, in a project of its own.
+. test/support/ban.sh
 
 # README.md's steps reach every kind of program, whichever ones have limits of their own.
 reaches_every_kind_of_program() {
@@ -172,7 +112,6 @@ fn main() {
 STET
 }
 
-reaches_every_caller
 reaches_every_kind_of_program
 stops_only_the_builds_that_convert
 nobody_line_binds_its_own_program
